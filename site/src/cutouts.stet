@@ -1,0 +1,78 @@
+// The paper shapes, and the ways that one can be held against the sun.
+import ./grid { Cell, Region }
+
+// A pattern lists its rows from the top, with a space between them.
+pub table Cutout | title: Str | pattern: Str {
+  arch           | "Arch"     | ".####. ###### ##..## ##..## ##..##"
+  bell           | "Bell"     | "..#.. .###. .###. .###. #####"
+  bird           | "Bird"     | "##...## .##.##. ..###.. ...#..."
+  boot           | "Boot"     | "###... ###... ###... #####. ######"
+  bottle         | "Bottle"   | ".#. .#. .#. ### ### ### ### ###"
+  bowl           | "Bowl"     | "######## ######## .######. ..####.."
+  cloud          | "Cloud"    | "...##... .#####.. ######## .#######"
+  comb           | "Comb"     | "####### ####### #.#.#.#"
+  crescent       | "Crescent" | "..### .##.. ##... ##... ##... .##.. ..###"
+  egg            | "Egg"      | ".###. ##### ##### ##### .###."
+  fan            | "Fan"      | "###... ####.. #####. ###### ###### ######"
+  fish           | "Fish"     | "..###..# .####### ######## ..###..#"
+  flag           | "Flag"     | "####. ##### ####. #.... #.... #...."
+  heart          | "Heart"    | ".##.##. ####### ####### .#####. ..###.. ...#..."
+  key            | "Key"      | "###..... #.###### ###..#.#"
+  kite           | "Kite"     | "..#.. .###. ##### .###. .###. ..#.. ..#.."
+  leaf           | "Leaf"     | "...### ..#### .####. .###.. #....."
+  reed           | "Reed"     | "#. ## ## ## ## ## .#"
+  ribbon         | "Ribbon"   | "###..... #####... ...##### .....###"
+  wedge          | "Wedge"    | "#.... ##... ###.. ####. #####"
+}
+
+// Where a cell of paper is, measured from the cutout's pin.
+pub data Offset { across: Int, down: Int }
+
+const outlines: List<List<Offset>> = Cutout.all.map(cutout => read_pattern(cutout.pattern))
+
+// The pin goes through the paper that's nearest the middle, so a cutout turns on the spot.
+fn read_pattern(pattern: Str) -> List<Offset> {
+  paper = grid.read_drawing(pattern.replace(" ", "\n")).keys()
+  pin = paper.min_by(cell => paper.sum(other => squared_distance(cell, other)))
+    else panic("a pattern has no paper")
+  paper.map(cell => Offset { across: cell.x - pin.x, down: cell.y - pin.y })
+}
+
+fn squared_distance(a: Cell, b: Cell) -> Int { (a.x - b.x).pow(2) + (a.y - b.y).pow(2) }
+
+pub type QuarterTurns = Int where 0 <= it < 4
+
+// A cutout is flipped first, and then turned clockwise.
+pub data Pose { turns: QuarterTurns = 0, is_flipped: Bool = false }
+
+pub fn Pose.turned(self) -> Pose { Pose { ..self, turns: (@turns + 1) % 4 } }
+
+// Swaps left and right as they are seen now, however the cutout has been turned.
+pub fn Pose.flipped(self) -> Pose {
+  Pose { turns: (4 - @turns) % 4, is_flipped: not @is_flipped }
+}
+
+fn Pose.apply(self, offset: Offset) -> Offset {
+  across = if @is_flipped { -offset.across } else { offset.across }
+  down = offset.down
+  match @turns {
+    0 => Offset { across, down }
+    1 => Offset { across: -down, down: across }
+    2 => Offset { across: -across, down: -down }
+    3 => Offset { across: down, down: -across }
+  }
+}
+
+// A cutout in its place on the grid.
+pub data Piece { cutout: Cutout, pose: Pose = Pose {}, pin: Cell = grid.center }
+
+// Paper that hangs off the grid covers nothing.
+pub fn Piece.cells(self) -> Region {
+  var covered = Set<Cell>()
+  for offset in outlines[Int(@cutout)] {
+    posed = @pose.apply(offset)
+    if grid.cell_at(@pin.x + posed.across, @pin.y + posed.down) is some(cell) { covered.add(cell) }
+  }
+
+  covered
+}
