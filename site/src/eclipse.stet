@@ -1,0 +1,90 @@
+// The moon's way across the sun, and what a puppeteer can tell about it in advance.
+import ./grid { Cell, Region }
+
+pub const rounds = 8
+
+// How many rounds have been played. The moon takes one step after each.
+pub type Step = Int where 0 <= it <= rounds
+
+// These are the steps that first show each of the moon's two veers.
+pub const early_veer_step = 3
+pub const late_veer_step = 6
+
+// The moon is measured in thousandths of a cell, so that what it hides never depends on a float.
+pub const units_per_cell = 1000
+pub const moon_radius = 12_000
+
+// The side that the moon comes from, as a direction whose length is a tenth of a cell.
+pub table Bearing | x: Int | y: Int {
+  north           | 0      | -100
+  north_east      | 71     | -71
+  east            | 100    | 0
+  south_east      | 71     | 71
+  south           | 0      | 100
+  south_west      | -71    | 71
+  west            | -100   | 0
+  north_west      | -71    | -71
+}
+
+pub table Veer | sign: Int {
+  left         | 1
+  right        | -1
+}
+
+pub data Course { from: Bearing, early: Veer, late: Veer }
+
+pub const courses: List<Course> = Bearing.all.flat_map(from => {
+  Veer.all.flat_map(early => Veer.all.map(late => Course { from, early, late }))
+})
+
+// The moon's center, measured from the sun's.
+pub data Moon { x: Int, y: Int }
+
+fn Moon.hides(self, cell: Cell) -> Bool {
+  across = (cell.x - grid.middle) * units_per_cell - @x
+  down = (cell.y - grid.middle) * units_per_cell - @y
+  across * across + down * down <= moon_radius * moon_radius
+}
+
+pub fn Course.moon(self, step: Step) -> Moon {
+  // Both of these are in tenths of a cell.
+  distance = 225 - 14 * step
+  drift = 11 * @early.sign * (min(step + 1, late_veer_step) - min(step + 1, early_veer_step))
+    + 6 * @late.sign * max(step + 1 - late_veer_step, 0)
+  Moon { x: @from.x * distance - @from.y * drift, y: @from.y * distance + @from.x * drift }
+}
+
+// The cells of the sun that the moon hasn't reached by this step.
+pub fn Course.light(self, step: Step) -> Region {
+  claim every cell: Cell {
+    result.has(cell)
+      == (grid.sun.has(cell) and every past in 0..=step { not @moon(past).hides(cell) })
+  }
+
+  path = @path(step)
+  prove every past in 0..=step { path[past] == @moon(past) }
+  grid.sun.filter(cell => not path.any(moon => moon.hides(cell)))
+}
+
+// Everywhere that the moon has been seen so far.
+fn Course.path(self, step: Step) -> List<Moon> {
+  List.filled_by(step + 1, earlier => @moon(earlier))
+}
+
+// The courses that fit what's been seen so far. They're equally likely.
+pub fn Course.forecast(self, step: Step) -> List<Course> {
+  claim result.has(self)
+
+  seen = @path(step)
+  courses.filter(course => course.path(step) == seen)
+}
+
+pub proof fn darkness_never_lifts(course: Course, earlier: Step, later: Step, cell: Cell) {
+  require earlier <= later and course.light(later).has(cell)
+  claim course.light(earlier).has(cell)
+}
+
+pub proof fn forecast_gives_nothing_away(course: Course, other: Course, step: Step) {
+  require every earlier in 0..=step { course.moon(earlier) == other.moon(earlier) }
+  claim course.forecast(step) == other.forecast(step)
+}
