@@ -1,5 +1,5 @@
 // The paper shapes, and the ways that one can be held against the sun.
-import ./grid { Cell, Region }
+import ./grid { Cell }
 
 // A pattern lists its rows from the top, with a space between them.
 pub table Cutout | title: Str | pattern: Str {
@@ -28,14 +28,14 @@ pub table Cutout | title: Str | pattern: Str {
 // Where a cell of paper is, measured from the cutout's pin.
 pub data Offset { across: Int, down: Int }
 
-const outlines: List<List<Offset>> = Cutout.all.map(cutout => read_pattern(cutout.pattern))
+const outlines: List<Set<Offset>> = Cutout.all.map(cutout => read_pattern(cutout.pattern))
 
 // The pin goes through the paper that's nearest the middle, so a cutout turns on the spot.
-fn read_pattern(pattern: Str) -> List<Offset> {
+fn read_pattern(pattern: Str) -> Set<Offset> {
   paper = grid.read_drawing(pattern.replace(" ", "\n")).keys()
   pin = paper.min_by(cell => paper.sum(other => squared_distance(cell, other)))
     else panic("a pattern has no paper")
-  paper.map(cell => Offset { across: cell.x - pin.x, down: cell.y - pin.y })
+  Set.of(paper.map(cell => Offset { across: cell.x - pin.x, down: cell.y - pin.y }))
 }
 
 fn squared_distance(a: Cell, b: Cell) -> Int { (a.x - b.x).pow(2) + (a.y - b.y).pow(2) }
@@ -66,13 +66,25 @@ fn Pose.apply(self, offset: Offset) -> Offset {
 // A cutout in its place on the grid.
 pub data Piece { cutout: Cutout, pose: Pose = Pose {}, pin: Cell = grid.center }
 
-// Paper that hangs off the grid covers nothing.
-pub fn Piece.cells(self) -> Region {
-  var covered = Set<Cell>()
-  for offset in outlines[Int(@cutout)] {
-    posed = @pose.apply(offset)
-    if grid.cell_at(@pin.x + posed.across, @pin.y + posed.down) is some(cell) { covered.add(cell) }
+pub fn Piece.cells(self) -> List<Cell> {
+  claim grid.are_distinct(result)
+
+  outline = outlines[Int(@cutout)]
+  var covered = List<Cell>()
+  for offset in outline {
+    invariant grid.are_distinct(covered)
+    invariant every later: Offset {
+      if _rest.has(later) and @cell_under(later) is some(cell) { not covered.has(cell) }
+    }
+
+    if @cell_under(offset) is some(cell) { covered.push(cell) }
   }
 
   covered
+}
+
+// Paper that hangs off the grid covers nothing.
+fn Piece.cell_under(self, offset: Offset) -> Cell? {
+  posed = @pose.apply(offset)
+  grid.cell_at(@pin.x + posed.across, @pin.y + posed.down)
 }

@@ -14,6 +14,18 @@ pub const center = Cell { x: middle, y: middle }
 // Every cell, in reading order.
 pub const cells: List<Cell> = List.filled_by(side * side, i => Cell { x: i % side, y: i / side })
 
+pub fn Cell.index(self) -> Int {
+  claim cells[result] == self
+
+  @y * side + @x
+}
+
+pub spec fn are_distinct(list: [Cell]) -> Bool {
+  every later in 0..list.size {
+    every earlier in 0..later { list[earlier] != list[later] }
+  }
+}
+
 // The sun is the largest disc that fits the grid.
 pub const sun: Region = Set.of(cells.filter(is_on_sun))
 

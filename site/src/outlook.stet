@@ -4,18 +4,37 @@ import ./grid { Cell, Region }
 import ./scoring
 
 // `endings` has the light that would be left by each course that the moon may still take.
-pub data Outlook { shadow: Region, request: Region, endings: List<Region> }
+pub type Outlook {
+  pub readonly shadow: Region,
+  pub readonly request: Region,
+  pub readonly endings: List<Region>,
+  // A rival weighs tens of thousands of pieces, so each cell's worth is worked out in advance.
+  worths: List<Int>,
+}
+  claim @worths.size == grid.side * grid.side
+  claim every cell: Cell {
+    @worths[cell.index()] == worth(cell, @shadow, @request, @endings)
+  }
+
+pub fn Outlook.new(
+  take shadow: Region,
+  take request: Region,
+  take endings: List<Region>,
+) -> Outlook {
+  worths = grid.cells.map(cell => worth(cell, shadow, request, endings))
+  Outlook { shadow, request, endings, worths }
+}
 
 // What covering a cell would add, summed over the endings.
-pub fn Outlook.worth(self, cell: Cell) -> Int {
-  if @shadow.has(cell) { return 0 }
-  points = if @request.has(cell) { 1 } else { -1 }
-  @endings.sum(light => if light.has(cell) { points } else { 0 })
+fn worth(cell: Cell, shadow: Region, request: Region, endings: [Region]) -> Int {
+  if shadow.has(cell) { return 0 }
+  points = if request.has(cell) { 1 } else { -1 }
+  endings.sum(light => if light.has(cell) { points } else { 0 })
 }
 
 // What a piece would add, summed over the endings. That keeps it a whole number, and since the
 // endings are equally likely, it ranks pieces just as the average does.
-pub fn Outlook.gain(self, piece: Piece) -> Int { piece.cells().keys().sum(cell => @worth(cell)) }
+pub fn Outlook.gain(self, piece: Piece) -> Int { piece.cells().sum(cell => @worths[cell.index()]) }
 
 // The gain is worked out a cell at a time, yet it's exactly how the real final scores would change.
 pub proof fn gain_is_the_improvement(outlook: Outlook, piece: Piece, after: Region) {
@@ -25,18 +44,18 @@ pub proof fn gain_is_the_improvement(outlook: Outlook, piece: Piece, after: Regi
 
   claim outlook.gain(piece) == outlook.endings.sum(light => improvement(outlook, after, light))
 
-  paper = piece.cells().keys()
+  paper = piece.cells()
   prove every light in outlook.endings {
     improvement(outlook, after, light) == paper.sum(cell => points_for(outlook, cell, light))
   } by {
-    improves_cell_by_cell(outlook, piece.cells(), after, light)
+    improves_cell_by_cell(outlook, paper, after, light)
   }
 
   sum_by_rows_or_columns(
     paper,
     outlook.endings,
     (cell, light) => points_for(outlook, cell, light),
-    cell => outlook.worth(cell),
+    cell => outlook.worths[cell.index()],
     light => improvement(outlook, after, light),
   )
 }
@@ -51,18 +70,18 @@ spec fn points_for(outlook: Outlook, cell: Cell, light: Region) -> Int {
   if outlook.request.has(cell) { 1 } else { -1 }
 }
 
-proof fn improves_cell_by_cell(outlook: Outlook, paper: Region, after: Region, light: Region) {
+proof fn improves_cell_by_cell(outlook: Outlook, paper: [Cell], after: Region, light: Region) {
   require every cell: Cell {
     after.has(cell) == (outlook.shadow.has(cell) or paper.has(cell))
   }
 
-  claim improvement(outlook, after, light)
-    == paper.keys().sum(cell => points_for(outlook, cell, light))
+  require grid.are_distinct(paper)
+  claim improvement(outlook, after, light) == paper.sum(cell => points_for(outlook, cell, light))
 
   // A score adds up over the light, and a gain over the paper. Both reach the cells that they
   // share.
   sum_by_rows_or_columns(
-    paper.keys(),
+    paper,
     light.keys(),
     (cell, lit) => if cell == lit { points_for(outlook, cell, light) } else { 0 },
     cell => points_for(outlook, cell, light),

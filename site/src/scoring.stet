@@ -9,7 +9,7 @@ pub fn shadow_of(pieces: [Piece]) -> Region {
   }
 
   var shadow = Set<Cell>()
-  for piece in pieces { shadow.add_all(piece.cells()) }
+  for piece in pieces { shadow.extend(piece.cells()) }
   shadow
 }
 
