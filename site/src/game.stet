@@ -1,0 +1,89 @@
+// One whole game, which joins the draft, the eclipse and the rivals.
+import random
+import ./cutouts { Cutout, Piece }
+import ./draft { Draft, Puppeteer, Refusal, Trio }
+import ./eclipse { Course, Step, rounds }
+import ./grid { Region }
+import ./outlook { Outlook }
+import ./requests { Request }
+import ./rivals { Skill }
+import ./scoring { Tally }
+
+pub const last_deal = 999_999
+
+// A deal's number decides its packs and its moon.
+pub type Deal = Int where 1 <= it <= last_deal
+
+pub data Setup { deal: Deal, request: Request, skill: Skill }
+
+pub type Game { pub readonly setup: Setup, pub readonly course: Course, pub readonly draft: Draft }
+
+pub fn Game.new(setup: Setup) -> Game {
+  var dice = random.new(setup.deal)
+  packs = Trio {
+    you: deal_pack(edit dice),
+    vesper: deal_pack(edit dice),
+    moth: deal_pack(edit dice),
+  }
+
+  Game { setup, course: eclipse.courses[dice.below(eclipse.courses.size)], draft: Draft(packs) }
+}
+
+fn deal_pack(edit dice: random.Rng) -> List<Cutout> { dice.sample(Cutout.all, draft.pack_size) }
+
+// Plays a round, in which you pin this piece.
+pub fn Game.play(edit self, piece: Piece) {
+  claim succeeds == (old @draft.step < rounds and (old @draft).packs.you.has(piece.cutout))
+  claim if fails { identical(self, old self) }
+  claim if succeeds { @draft.pieces.you == (old @draft).pieces.you + [piece] }
+  claim if succeeds {
+    every who: Puppeteer {
+      who == :you
+        or rivals.is_best(
+          @draft.pieces.of(who)[old @draft.step],
+          (old @draft).packs.of(who),
+          (old self).outlook(who),
+          @setup.skill,
+        )
+    }
+  }
+
+  if @draft.is_over() { fail Refusal.over }
+  picks = Trio { you: piece, vesper: @pick_for(:vesper), moth: @pick_for(:moth) }
+  @draft.play(picks)
+}
+
+pub fn Game.pick_for(self, who: Puppeteer) -> Piece {
+  rivals.choose(@draft.packs.of(who), @outlook(who), @setup.skill)
+}
+
+pub fn Game.outlook(self, who: Puppeteer) -> Outlook {
+  Outlook(@shadow(who, @draft.step), @setup.request.silhouette(), @endings(@draft.step))
+}
+
+// The light that might be left at the end, as far as anyone could tell at this step.
+pub fn Game.endings(self, step: Step) -> List<Region> {
+  @course.forecast(step).map(course => course.light(rounds))
+}
+
+fn Game.shadow(self, who: Puppeteer, step: Step) -> Region {
+  scoring.shadow_of(@draft.pieces.of(who)[..step])
+}
+
+// How a puppeteer stood at a step that has been played.
+pub fn Game.tally(self, who: Puppeteer, step: Step) -> Tally {
+  scoring.tally(@shadow(who, step), @setup.request.silhouette(), @course.light(step))
+}
+
+// The part of a shadow that the moon has hidden.
+pub fn Game.swallowed(self, who: Puppeteer) -> Tally {
+  darkness = grid.sun.difference(@course.light(@draft.step))
+  scoring.tally(@shadow(who, @draft.step), @setup.request.silhouette(), darkness)
+}
+
+pub fn Game.score(self, who: Puppeteer) -> Int { @tally(who, @draft.step).score() }
+
+// Puppeteers who tie share the lead.
+pub fn Game.is_leading(self, who: Puppeteer) -> Bool {
+  Puppeteer.all.all(other => @score(other) <= @score(who))
+}
