@@ -4,19 +4,25 @@ import ./grid { Cell }
 import ./outlook { Outlook }
 
 pub table Skill | title: Str    | habit: Str {
-  apprentices   | "Apprentices" | "They pin a cutout just as it comes."
-  masters       | "Masters"     | "They try every turn and flip."
+  novices       | "Novices"     | "They aim roughly, and never turn a cutout."
+  apprentices   | "Apprentices" | "They aim exactly, but never turn a cutout."
+  masters       | "Masters"     | "They try every place, turn and flip."
 }
 
-fn Skill.tries(self, pose: Pose) -> Bool { self == :masters or pose == Pose {} }
+fn Skill.tries(self, piece: Piece) -> Bool {
+  (self == :masters or piece.pose == Pose {}) and @aims_at(piece.pin)
+}
+
+// A novice's pin only lands on every fourth row and column.
+fn Skill.aims_at(self, pin: Cell) -> Bool {
+  self != :novices or (pin.x % 4 == 0 and pin.y % 4 == 0)
+}
 
 const poses: List<Pose> = List.filled_by(8, i => Pose { turns: i % 4, is_flipped: i >= 4 })
 
 pub spec fn is_best(pick: Piece, pack: [Cutout], outlook: Outlook, skill: Skill) -> Bool {
-  pack.has(pick.cutout) and skill.tries(pick.pose) and every other: Piece {
-    if pack.has(other.cutout) and skill.tries(other.pose) {
-      outlook.gain(other) <= outlook.gain(pick)
-    }
+  pack.has(pick.cutout) and skill.tries(pick) and every other: Piece {
+    if pack.has(other.cutout) and skill.tries(other) { outlook.gain(other) <= outlook.gain(pick) }
   }
 }
 
@@ -29,28 +35,29 @@ pub fn choose(pack: [Cutout], outlook: Outlook, skill: Skill) -> Piece {
 }
 
 fn best_pose(cutout: Cutout, outlook: Outlook, skill: Skill) -> Piece {
-  claim result.cutout == cutout and skill.tries(result.pose)
+  claim result.cutout == cutout and skill.tries(result)
   claim every other: Piece {
-    if other.cutout == cutout and skill.tries(other.pose) {
+    if other.cutout == cutout and skill.tries(other) { outlook.gain(other) <= outlook.gain(result) }
+  }
+
+  match skill {
+    :novices | :apprentices => best_pin(cutout, Pose {}, outlook, skill)
+    :masters => best_of(poses.map(pose => best_pin(cutout, pose, outlook, skill)), outlook)
+  }
+}
+
+fn best_pin(cutout: Cutout, pose: Pose, outlook: Outlook, skill: Skill) -> Piece {
+  claim result.cutout == cutout and result.pose == pose and skill.aims_at(result.pin)
+  claim every other: Piece {
+    if other.cutout == cutout and other.pose == pose and skill.aims_at(other.pin) {
       outlook.gain(other) <= outlook.gain(result)
     }
   }
 
-  match skill {
-    :apprentices => best_pin(cutout, Pose {}, outlook)
-    :masters => best_of(poses.map(pose => best_pin(cutout, pose, outlook)), outlook)
-  }
-}
-
-fn best_pin(cutout: Cutout, pose: Pose, outlook: Outlook) -> Piece {
-  claim result.cutout == cutout and result.pose == pose
-  claim every other: Piece {
-    if other.cutout == cutout and other.pose == pose { outlook.gain(other) <= outlook.gain(result) }
-  }
-
   options = grid.cells.map(pin => Piece { cutout, pose, pin })
   prove every pin: Cell { options[pin.index()] == Piece { cutout, pose, pin } }
-  best_of(options, outlook)
+  prove skill.aims_at(options[grid.center.index()].pin)
+  best_of(options.filter(piece => skill.aims_at(piece.pin)), outlook)
 }
 
 fn best_of(options: [Piece], outlook: Outlook) -> Piece {

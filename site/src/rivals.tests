@@ -34,6 +34,12 @@ test "an apprentice misses a fit that needs a turn" {
   expect pick.pose == Pose {} and 0 < outlook.gain(pick) < 20
 }
 
+test "a novice misses a fit that's between their pins" {
+  outlook = Outlook(Set(), request, [everywhere])
+  expect choose([:bowl], outlook, :apprentices) == bowl
+  expect 0 < outlook.gain(choose([:bowl], outlook, :novices)) < 26
+}
+
 test "a rival with nothing to gain hides their cutout in the dark" {
   outlook = Outlook(request, request, [left_half])
   expect outlook.gain(choose([:heart], outlook, :apprentices)) == 0
