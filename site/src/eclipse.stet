@@ -40,7 +40,7 @@ pub const courses: List<Course> = Bearing.all.flat_map(from => {
 // The moon's center, measured from the sun's.
 pub data Moon { x: Int, y: Int }
 
-fn Moon.hides(self, cell: Cell) -> Bool {
+pub fn Moon.hides(self, cell: Cell) -> Bool {
   across = (cell.x - grid.middle) * units_per_cell - @x
   down = (cell.y - grid.middle) * units_per_cell - @y
   across * across + down * down <= moon_radius * moon_radius
@@ -77,6 +77,11 @@ pub fn Course.forecast(self, step: Step) -> List<Course> {
 
   seen = @path(step)
   courses.filter(course => course.path(step) == seen)
+}
+
+// The light that might be left at the end, as far as anyone could tell at this step.
+pub fn Course.endings(self, step: Step) -> List<Region> {
+  @forecast(step).map(course => course.light(rounds))
 }
 
 pub proof fn darkness_never_lifts(course: Course, earlier: Step, later: Step, cell: Cell) {

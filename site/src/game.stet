@@ -58,12 +58,7 @@ pub fn Game.pick_for(self, who: Puppeteer) -> Piece {
 }
 
 pub fn Game.outlook(self, who: Puppeteer) -> Outlook {
-  Outlook(@shadow(who, @draft.step), @setup.request.silhouette(), @endings(@draft.step))
-}
-
-// The light that might be left at the end, as far as anyone could tell at this step.
-pub fn Game.endings(self, step: Step) -> List<Region> {
-  @course.forecast(step).map(course => course.light(rounds))
+  Outlook(@shadow(who, @draft.step), @setup.request.silhouette(), @course.endings(@draft.step))
 }
 
 fn Game.shadow(self, who: Puppeteer, step: Step) -> Region {

@@ -38,7 +38,7 @@ test "scores and expected gains match a plain count in every round" {
     for who in Puppeteer.all {
       pieces = game.draft.pieces.of(who)
       expect game.score(who) == plain_score(pieces, request, game.course.light(step + 1))
-      expect before.outlook(who).gain(pieces[step]) == before.endings(step).sum(light => {
+      expect before.outlook(who).gain(pieces[step]) == before.course.endings(step).sum(light => {
         plain_score(pieces, request, light) - plain_score(pieces[..step], request, light)
       })
     }
@@ -49,7 +49,7 @@ test "rivals plan for the end of the eclipse, and not for the light that they ha
   game = Game(Setup { deal: 5, request: :ship, skill: :apprentices })
   expect game.outlook(:moth).endings.size == 4
   expect game.outlook(:moth).endings.has(game.course.light(rounds))
-  expect game.endings(6) == [game.course.light(rounds)]
+  expect game.course.endings(6) == [game.course.light(rounds)]
 }
 
 test "rivals can't tell two moons apart until they part ways" {

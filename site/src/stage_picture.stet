@@ -1,0 +1,55 @@
+// One puppeteer's sun, with their pieces pinned against it.
+import browser
+import ./cutouts { Piece }
+import ./grid
+import ./lighting { Lighting }
+import ./paint { Pen }
+import ./requests { Request }
+import ./scoring
+import ./sun_picture
+
+// The canvas reaches this many cells past each side of the grid. stage.css places it to match.
+const margin = 7.0
+pub const width = F64(grid.side) + 2.0 * margin
+
+pub data Scene { request: Request, lighting: Lighting, pieces: List<Piece> }
+
+pub fn draw(pen: Pen, scene: Scene) {
+  request = scene.request.silhouette().keys()
+  pen.translate(margin, margin)
+  sun_picture.draw_halo(pen, margin)
+  sun_picture.draw_moon(pen, scene.lighting.moon, margin)
+
+  // What the moon has hidden lingers as a ghost, so the figure can still be recognized.
+  pen.fill_style = "#8f8ad826"
+  pen.fill(paint.squares(request))
+  pen.fill_style = "#120d2a80"
+  pen.fill(paint.squares(scoring.shadow_of(scene.pieces).keys()))
+  paint.outline(pen, request, "#7673b8", 0.07)
+
+  pen.save()
+  pen.clip(paint.squares(scene.lighting.risks.keys()))
+  sun_picture.draw_sunlight(pen, request)
+  draw_shadow(pen, scene)
+  paint.outline(pen, request, "#b8501c", 0.11)
+  sun_picture.draw_forecast(pen, scene.lighting)
+  for piece in scene.pieces { draw_pin(pen, piece) }
+  pen.restore()
+}
+
+fn draw_shadow(pen: Pen, scene: Scene) {
+  shadow = scoring.shadow_of(scene.pieces)
+  pen.fill_style = paint.ink
+  pen.fill(paint.squares(shadow.keys()))
+  pen.fill_style = "#8c1f3f"
+  pen.fill(paint.squares(shadow.difference(scene.request.silhouette()).keys()))
+  for piece in scene.pieces { paint.outline(pen, piece.cells(), "#c9a0ff2a", 0.06) }
+}
+
+fn draw_pin(pen: Pen, piece: Piece) {
+  (x, y) = paint.middle_of(piece.pin)
+  pen.fill_style = "#d9a441"
+  paint.disc(pen, x, y, 0.22)
+  pen.fill_style = "#fff3c9"
+  paint.disc(pen, x - 0.06, y - 0.06, 0.08)
+}
