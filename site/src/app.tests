@@ -1,6 +1,6 @@
-import test_tabs { css, open_tab }
+import test_tabs { open_tab, role }
 
-test "the page draws a sun" with test_tabs {
+test "the page draws three suns" with test_tabs {
   tab = open_tab("/")
-  expect tab.color_at(css(".stage canvas"), 610.0, 390.0).r == 255
+  expect tab.count(role(:img, "A hare on the sun, with 5 cutouts pinned")) == 3
 }

@@ -82,3 +82,13 @@ pub fn Game.score(self, who: Puppeteer) -> Int { @tally(who, @draft.step).score(
 pub fn Game.is_leading(self, who: Puppeteer) -> Bool {
   Puppeteer.all.all(other => @score(other) <= @score(who))
 }
+
+// A finished game in which your seat is played as the rivals' are.
+pub fn rehearsal(setup: Setup) -> Game {
+  var game = Game(setup)
+  for _ in 0..rounds {
+    game.play(game.pick_for(:you)) catch _ { panic("a rival's pick was refused") }
+  }
+
+  game
+}

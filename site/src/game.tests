@@ -1,9 +1,3 @@
-fn played_like_a_rival(setup: Setup) -> Game {
-  var game = Game(setup)
-  while not game.draft.is_over() { game.play(game.pick_for(:you)) }
-  game
-}
-
 // Scores a cell at a time, with no sets of shadow and no tallies.
 fn plain_score(pieces: [Piece], request: Request, light: Region) -> Int {
   var score = 0
@@ -66,7 +60,7 @@ test "rivals can't tell two moons apart until they part ways" {
 }
 
 test "what the moon swallowed and what it left add up to the whole shadow" {
-  game = played_like_a_rival(Setup { deal: 9, request: :teapot, skill: :apprentices })
+  game = rehearsal(Setup { deal: 9, request: :teapot, skill: :apprentices })
   whole = scoring.tally(game.shadow(:you, rounds), Request.teapot.silhouette(), grid.sun)
   expect game.swallowed(:you).matched + game.tally(:you, rounds).matched == whole.matched
   expect game.swallowed(:you).spilled + game.tally(:you, rounds).spilled == whole.spilled

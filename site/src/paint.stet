@@ -10,7 +10,7 @@ pub const ink = "#190f24"
 // Keeps a canvas as sharp as the screen, at whatever size the style sheet gives it.
 pub helper easel() {
   var canvas: HTMLCanvasElement? = none
-  pub var size = (0, 0)
+  pub var size = (0.0, 0.0)
 
   pub fn mount(element: HTMLCanvasElement) {
     @canvas = element
@@ -19,17 +19,13 @@ pub helper easel() {
   }
 
   fn measure(element: HTMLCanvasElement) {
-    ratio = window.device_pixel_ratio.clamp(1.0, 3.0)
-    @size = (
-      (F64(element.client_width) * ratio).to_int_clamped(),
-      (F64(element.client_height) * ratio).to_int_clamped(),
-    )
+    @size = (F64(element.client_width), F64(element.client_height))
   }
 
   // Wipes the canvas, and returns a pen for which it's `units` wide.
   pub fn fresh_pen(units: F64) -> Pen? {
     element = try @canvas
-    (width, height) = @size
+    (width, height) = (device_pixels(@size.0), device_pixels(@size.1))
     if element.width != width { element.width = width }
     if element.height != height { element.height = height }
     pen = try element.get_context("2d")
@@ -38,6 +34,8 @@ pub helper easel() {
     pen
   }
 }
+
+fn device_pixels(length: F64) -> Int { (length * window.device_pixel_ratio).to_int_clamped() }
 
 pub fn disc(pen: Pen, x: F64, y: F64, radius: F64) {
   pen.begin_path()

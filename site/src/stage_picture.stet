@@ -1,6 +1,8 @@
 // One puppeteer's sun, with their pieces pinned against it.
 import browser
 import ./cutouts { Piece }
+import ./draft { Puppeteer }
+import ./figures
 import ./grid
 import ./lighting { Lighting }
 import ./paint { Pen }
@@ -8,11 +10,11 @@ import ./requests { Request }
 import ./scoring
 import ./sun_picture
 
-// The canvas reaches this many cells past each side of the grid. stage.css places it to match.
+// The canvas reaches this many cells past each side of the grid. theater.css places it to match.
 const margin = 7.0
 pub const width = F64(grid.side) + 2.0 * margin
 
-pub data Scene { request: Request, lighting: Lighting, pieces: List<Piece> }
+pub data Scene { who: Puppeteer, request: Request, lighting: Lighting, pieces: List<Piece> }
 
 pub fn draw(pen: Pen, scene: Scene) {
   request = scene.request.silhouette().keys()
@@ -27,9 +29,14 @@ pub fn draw(pen: Pen, scene: Scene) {
   pen.fill(paint.squares(scoring.shadow_of(scene.pieces).keys()))
   paint.outline(pen, request, "#7673b8", 0.07)
 
+  pins = scene.pieces.map(piece => piece.pin)
+  figures.draw_rods(pen, pins, "#190f24b0")
+  figures.draw_puppeteer(pen, scene.who)
+
   pen.save()
   pen.clip(paint.squares(scene.lighting.risks.keys()))
   sun_picture.draw_sunlight(pen, request)
+  figures.draw_rods(pen, pins, "#190f2430")
   draw_shadow(pen, scene)
   paint.outline(pen, request, "#b8501c", 0.11)
   sun_picture.draw_forecast(pen, scene.lighting)

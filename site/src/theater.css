@@ -1,0 +1,60 @@
+/* A booth is a sun, a puppeteer who is a fifth as tall, and a plaque on the ground. */
+.theater {
+  --ground: 5.25rem;
+  --tallest-sun: calc((100cqh - var(--ground) - 4.5rem) / 1.2);
+  --sun: min(56cqw, var(--tallest-sun));
+  position: absolute;
+  inset: 0;
+  display: flex;
+  align-items: end;
+  justify-content: space-evenly;
+  overflow: clip;
+}
+
+.backdrop {
+  position: absolute;
+  inset: 0;
+  width: 100%;
+  height: calc(100% - var(--ground));
+}
+
+.booth {
+  position: relative;
+  flex: none;
+  width: calc(var(--sun) * 0.34);
+}
+
+.booth.you {
+  z-index: 1;
+  width: var(--sun);
+}
+
+/* This box is exactly the grid. */
+.stage {
+  position: relative;
+  aspect-ratio: 1;
+  margin-bottom: 20%;
+}
+
+/* The picture has a margin of 7 cells around a grid of 25. */
+.stage canvas {
+  position: absolute;
+  inset: -28%;
+  width: 156%;
+  max-width: none;
+  height: 156%;
+  pointer-events: none;
+}
+
+.plaque {
+  position: relative;
+  display: grid;
+  place-content: center;
+  height: var(--ground);
+  text-align: center;
+}
+
+.plaque h2 { margin: 0; font-size: 1.15rem; font-weight: 400; white-space: nowrap; }
+.plaque p { margin: 0; color: var(--muted-foreground); font-size: 0.8rem; }
+.plaque span { white-space: nowrap; }
+.score { margin-left: 0.15em; color: var(--gold); font-size: 1.6em; }
