@@ -1,16 +1,89 @@
 @import "stet/look";
 
-@palette { color: #8a63d2 }
+@palette { color: #ffc861 }
 
 :root {
   --ink: #190f24;
+  --plum: #241735;
+  --edge: #43305c;
+  --lilac: #c3b4d8;
   --gold: #ffc861;
   --paper: #fff0c8;
-  --font-heading: "Iowan Old Style", "Palatino Linotype", Palatino, Georgia, "Liberation Serif", serif;
+  --serif: "Iowan Old Style", "Palatino Linotype", Palatino, Georgia, "Liberation Serif", serif;
+  --font-heading: var(--serif);
 }
 
-body { background: var(--ink); }
+:root, .dark {
+  --background: var(--ink);
+  --card: var(--plum);
+  --popover: var(--plum);
+  --muted: #31214a;
+  --accent: var(--edge);
+  --border: var(--edge);
+  --muted-foreground: var(--lilac);
+}
 
-main { display: grid; height: 100dvh; }
+h1, h2, h3 { font-family: var(--serif); letter-spacing: 0; }
+
+/* Every screen is a sky with a panel beside it. */
+main {
+  display: grid;
+  grid-template: minmax(0, 1fr) / minmax(0, 1fr) clamp(20rem, 27vw, 27rem);
+  height: 100dvh;
+}
 
 .sky { position: relative; container-type: size; }
+
+.panel {
+  display: flex;
+  flex-direction: column;
+  justify-content: safe center;
+  gap: clamp(0.5rem, 2.4vh, 1.5rem);
+  max-width: none;
+  padding: 1rem 1.5rem;
+  overflow: hidden auto;
+  border-left: 1px solid var(--edge);
+  background: linear-gradient(var(--plum), var(--ink));
+}
+
+.panel > * { flex: none; }
+:where(.panel) p { color: var(--lilac); }
+
+.eyebrow {
+  color: var(--lilac);
+  font: 600 0.72rem var(--font-sans);
+  letter-spacing: 0.12em;
+  text-transform: uppercase;
+}
+
+button.primary { min-height: 2.75rem; background: var(--gold); color: var(--ink); font-weight: 700; }
+.panel > button.primary { width: 100%; }
+
+/* Requests and cutouts are both shown on cards of paper. */
+.cards { display: grid; grid-template-columns: repeat(3, minmax(0, 1fr)); gap: 0.6rem; }
+
+button.paper {
+  position: relative;
+  display: grid;
+  grid-template-columns: minmax(0, 1fr);
+  justify-items: center;
+  gap: 0;
+  padding: 0.4rem 0.3rem;
+  border-radius: 0.5rem;
+  background: radial-gradient(circle at 50% 40%, #f6e8c8, #d9bf96);
+  box-shadow: inset 0 0 0 3px #efe0be, inset 0 0 0 4px #a67c4a80, 0 3px 8px #0007;
+  color: var(--ink);
+  font: 0.9rem var(--serif);
+  transition: translate 0.15s, box-shadow 0.15s;
+  user-select: none;
+}
+
+button.paper:hover { box-shadow: inset 0 0 0 3px #fff8e0, inset 0 0 0 4px #a67c4a, 0 0 12px #ffc86170; }
+
+button.paper[aria-pressed="true"] {
+  background: radial-gradient(circle at 50% 40%, #fff6cf, #f7a440);
+  box-shadow: 0 0 0 2px #fff6cf, 0 0 20px #ffb347b0;
+  font-weight: 700;
+}
+
+.thumbnail { width: 100%; aspect-ratio: 1; }

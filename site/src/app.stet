@@ -1,10 +1,14 @@
-import ./game { Setup }
+// Shadows for the Eclipse: a drafting game that's played against a shrinking sun.
+import ./menu { Menu }
+import ./session
 import ./theater { Theater }
-
-live sample = game.rehearsal(Setup { deal: 3, request: :hare, skill: :apprentices })
 
 view Page() {
   <main class="dark">
-    <div class="sky"><Theater shown={@sample} step={5}/></div>
+    if session.current is some(game) {
+      <div class="sky"><Theater shown={game} step={game.draft.step}/></div>
+    } else {
+      <Menu/>
+    }
   </main>
 }

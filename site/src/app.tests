@@ -1,6 +1,27 @@
-import test_tabs { open_tab, role }
+import test_tabs { css, open_tab, role }
 
-test "the page draws three suns" with test_tabs {
+with test_tabs
+
+test "a game begins with the chosen request and three bare suns" {
   tab = open_tab("/")
-  expect tab.count(role(:img, "A hare on the sun, with 5 cutouts pinned")) == 3
+  tab.click("Teapot")
+  tab.click("Begin the eclipse")
+  expect tab.count(role(:img, "A teapot on the sun, with 0 cutouts pinned")) == 3
+  expect tab.texts(css(".plaque h2")) == ["Vesper 0", "You 0", "Moth 0"]
+}
+
+test "a challenge fills in the menu, and lasts for one game" {
+  tab = open_tab("/?deal=42&request=ship&rivals=masters")
+  expect tab.texts(css(".menu [aria-pressed=true]")) == ["Ship", "Masters"]
+  expect tab.texts(css(".challenge")) == ["You've been challenged to deal 42."]
+  tab.click("Begin the eclipse")
+  expect tab.address() == "/"
+}
+
+test "a broken challenge is ignored" {
+  tab = open_tab(
+    each("/?deal=0&request=ship&rivals=masters", "/?deal=4&request=cat&rivals=masters")
+  )
+  expect tab.texts(css(".menu [aria-pressed=true]")) == ["Hare", "Novices"]
+  expect tab.count(css(".challenge")) == 0
 }

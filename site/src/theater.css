@@ -18,15 +18,23 @@
   height: calc(100% - var(--ground));
 }
 
+/* The ground hides the bottom of each sun's glow. */
+.theater::after {
+  content: "";
+  position: absolute;
+  inset: auto 0 0;
+  height: var(--ground);
+  background: var(--ink);
+}
+
 .booth {
-  position: relative;
   flex: none;
   width: calc(var(--sun) * 0.34);
 }
 
 .booth.you {
-  z-index: 1;
   width: var(--sun);
+  margin-inline: -2cqw;
 }
 
 /* This box is exactly the grid. */
@@ -48,6 +56,7 @@
 
 .plaque {
   position: relative;
+  z-index: 1;
   display: grid;
   place-content: center;
   height: var(--ground);

@@ -1,0 +1,76 @@
+// The first screen, where a rehearsal shows off the request that's being considered.
+import router
+import ./game { Setup }
+import ./links
+import ./requests { Request }
+import ./rivals { Skill }
+import ./session
+import ./theater { Theater }
+import ./thumbnail { Thumbnail }
+
+// This deal's moon leaves plenty of each silhouette in the light.
+const rehearsed_deal = 3
+
+var request = links.challenge?.request else Request.hare
+var skill = links.challenge?.skill else Skill.novices
+
+fn begin() {
+  deal = links.challenge?.deal else (1 + Random.below(game.last_deal))
+  session.start(Setup { deal, request: @request, skill: @skill })
+
+  // A challenge is for one game, so the next gets a new deal.
+  if links.challenge is not none { router.replace("/") }
+}
+
+pub view Menu() {
+  live rehearsal =
+    game.rehearsal(Setup { deal: rehearsed_deal, request: @request, skill: :apprentices })
+
+  <div class="sky"><Theater shown={@rehearsal} step={3}/></div>
+  <form class="panel menu" on.submit={begin()}>
+    <h1>"Shadows " <br/> <small>"for the"</small> " Eclipse"</h1>
+    <p>
+      "Keep one cutout, pin it against the sun, and pass the rest. After eight rounds, the best "
+      "shadow wins. But only the part that the moon has spared will count."
+    </p>
+    <RequestChoice/>
+    <SkillChoice/>
+    if links.challenge is some(challenge) {
+      <p class="challenge">"You've been challenged to deal {challenge.deal}."</p>
+    }
+    <button class="primary">"Begin the eclipse"</button>
+  </form>
+}
+
+view RequestChoice() {
+  <div role="group" aria-labelledby="request-label">
+    <h2 class="eyebrow" id="request-label">"The crowd asks for a"</h2>
+    <div class="cards">
+      for choice in Request.all {
+        <button
+          type="button"
+          class="plain paper"
+          aria-pressed={choice == @request}
+          on.click={@request = choice}
+        >
+          <Thumbnail cells={choice.silhouette().keys()} span={26.0}/>
+          {choice.title}
+        </button>
+      }
+    </div>
+  </div>
+}
+
+view SkillChoice() {
+  <div role="group" aria-labelledby="skill-label">
+    <h2 class="eyebrow" id="skill-label">"Your rivals are"</h2>
+    <div class="segmented">
+      for choice in Skill.all {
+        <button type="button" aria-pressed={choice == @skill} on.click={@skill = choice}>
+          {choice.title}
+        </button>
+      }
+    </div>
+    <p class="habit">{@skill.habit}</p>
+  </div>
+}
