@@ -61,6 +61,11 @@ pub fn Game.outlook(self, who: Puppeteer) -> Outlook {
   Outlook(@shadow(who, @draft.step), @setup.request.silhouette(), @course.endings(@draft.step))
 }
 
+// The outlook if the moon were to stop where it is.
+pub fn Game.present_outlook(self, who: Puppeteer) -> Outlook {
+  Outlook(@shadow(who, @draft.step), @setup.request.silhouette(), [@course.light(@draft.step)])
+}
+
 fn Game.shadow(self, who: Puppeteer, step: Step) -> Region {
   scoring.shadow_of(@draft.pieces.of(who)[..step])
 }

@@ -4,6 +4,7 @@ import ./cutouts { Piece }
 import ./draft { Puppeteer }
 import ./figures
 import ./grid
+import ./grid { Cell }
 import ./lighting { Lighting }
 import ./paint { Pen }
 import ./requests { Request }
@@ -14,7 +15,13 @@ import ./sun_picture
 const margin = 7.0
 pub const width = F64(grid.side) + 2.0 * margin
 
-pub data Scene { who: Puppeteer, request: Request, lighting: Lighting, pieces: List<Piece> }
+pub data Scene {
+  who: Puppeteer,
+  request: Request,
+  lighting: Lighting,
+  pieces: List<Piece>,
+  held: Piece?,
+}
 
 pub fn draw(pen: Pen, scene: Scene) {
   request = scene.request.silhouette().keys()
@@ -42,6 +49,8 @@ pub fn draw(pen: Pen, scene: Scene) {
   sun_picture.draw_forecast(pen, scene.lighting)
   for piece in scene.pieces { draw_pin(pen, piece) }
   pen.restore()
+
+  if scene.held is some(piece) { draw_held(pen, piece, scene) }
 }
 
 fn draw_shadow(pen: Pen, scene: Scene) {
@@ -59,4 +68,42 @@ fn draw_pin(pen: Pen, piece: Piece) {
   paint.disc(pen, x, y, 0.22)
   pen.fill_style = "#fff3c9"
   paint.disc(pen, x - 0.06, y - 0.06, 0.08)
+}
+
+// What a cell of the held cutout would do to the score. A mark says so as well as a color.
+table Effect | color: Str  | mark: Str {
+  earns      | "#0c5c55e6" | "M-.18 0 H.18 M0 -.18 V.18"
+  costs      | "#cf2448e6" | "M-.18 0 H.18"
+  idles      | "#77709cb0" | ""
+}
+
+fn effect_of(cell: Cell, scene: Scene, shadow: grid.Region) -> Effect {
+  if shadow.has(cell) or not scene.lighting.risks.has(cell) { return :idles }
+  if scene.request.silhouette().has(cell) { :earns } else { :costs }
+}
+
+fn draw_held(pen: Pen, piece: Piece, scene: Scene) {
+  figures.draw_rods(pen, [piece.pin], paint.ink)
+  paint.outline(pen, piece.cells(), "#190f2470", 0.36)
+  shadow = scoring.shadow_of(scene.pieces)
+  for effect in Effect.all {
+    cells = piece.cells().filter(cell => effect_of(cell, scene, shadow) == effect)
+    pen.fill_style = effect.color
+    pen.fill(paint.squares(cells))
+    draw_marks(pen, cells, effect.mark)
+  }
+
+  paint.outline(pen, piece.cells(), "#fffbe6", 0.12)
+}
+
+fn draw_marks(pen: Pen, cells: [Cell], mark: Str) {
+  marks = Path2D()
+  for cell in cells {
+    (x, y) = paint.middle_of(cell)
+    marks.add_path(Path2D(mark), e: x, f: y)
+  }
+
+  pen.stroke_style = "#ffffffd0"
+  pen.line_width = 0.09
+  pen.stroke(marks)
 }

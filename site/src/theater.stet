@@ -6,6 +6,7 @@ import ./game { Game }
 import ./landscape
 import ./lighting { Lighting }
 import ./paint
+import ./session
 import ./scoring { Tally }
 import ./stage_picture { Scene }
 import ./words
@@ -13,8 +14,8 @@ import ./words
 // Packs travel from right to left.
 const seats: List<Puppeteer> = [:vesper, :you, :moth]
 
-// Shows a game as it stood at a step.
-pub view Theater(shown: Game, step: Step) {
+// Shows a game as it stood at a step. The children lie over your sun.
+pub view Theater(shown: Game, step: Step, children: view()) {
   live light = Lighting(shown.course, step)
 
   <div class="theater">
@@ -28,8 +29,10 @@ pub view Theater(shown: Game, step: Step) {
               request: shown.setup.request,
               lighting: @light,
               pieces: shown.draft.pieces.of(who)[..step],
+              held: if who == :you { session.held } else { none },
             }}
           />
+          if who == :you { children() }
         </div>
         <Plaque who={who} tally={shown.tally(who, step)}/>
       </section>

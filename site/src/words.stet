@@ -1,5 +1,40 @@
 // How the page words its numbers and its news.
+import ./draft { Draft, Puppeteer }
+import ./eclipse { Step, early_veer_step, late_veer_step, rounds }
 
 pub fn number(n: Int) -> Text {
   if n < 0 { "−{-n}" } else { "{n}" }
+}
+
+// There are one, two or four endings, so the average is exact.
+pub fn average_gain(total: Int, endings: Int) -> Text {
+  sign = if total < 0 { "−" } else if total > 0 { "+" } else { "" }
+  quarters = total.abs() * 4 / endings
+  "{sign}{quarters / 4}{["", ".25", ".5", ".75"][quarters % 4]}"
+}
+
+// Says where the pack came from, and whether you'll see it again.
+pub fn pack_news(so_far: Draft) -> Text {
+  source = match so_far.pieces.moth.last() {
+    some(piece) => "Moth kept the {piece.cutout.name} and passed you these."
+    none => "Keep one, and pass the rest to Vesper."
+  }
+
+  return_round = so_far.step + 1 + Puppeteer.all.size
+  if return_round > rounds { return "{source} You won't see this pack again." }
+  "{source} What's left comes back in round {return_round}."
+}
+
+pub fn forecast(step: Step) -> Text {
+  if step >= late_veer_step {
+    return "The moon's course is settled. It will take every dotted cell, and no others."
+  }
+
+  veers = if step < early_veer_step {
+    "after rounds {early_veer_step} and {late_veer_step}"
+  } else {
+    "once more, after round {late_veer_step}"
+  }
+
+  "The bigger a cell's dot, the likelier the moon is to take it. The moon veers {veers}."
 }

@@ -1,0 +1,76 @@
+// Placing the held cutout with a pointer. A mouse carries it, and pins it where the button is let
+// go. A finger would hide it, so a finger slides it from a distance, and never pins it.
+import ./grid { Cell }
+import ./session
+
+// A point on the grid, measured in cells.
+data Spot { x: F64, y: F64 }
+
+data Slide { finger: Int, from: Spot, pin: Cell, has_moved: Bool = false }
+
+var is_pressed = false
+var slide: Slide? = none
+
+// A press on a card counts too, which lets a cutout be dragged straight from the pack.
+pub fn press() { @is_pressed = true }
+
+pub fn end_press() { @is_pressed = false }
+
+fn spot_of(event: PointerEvent) -> Spot {
+  Spot { x: event.x / event.width * F64(grid.side), y: event.y / event.height * F64(grid.side) }
+}
+
+fn cell_under(event: PointerEvent) -> Cell? {
+  spot = spot_of(event)
+  grid.cell_at(spot.x.floor().to_int_clamped(), spot.y.floor().to_int_clamped())
+}
+
+fn carry_to(event: PointerEvent) {
+  if cell_under(event) is some(cell) { session.aim(cell) }
+}
+
+fn begin(event: PointerEvent) {
+  piece = session.held else return
+  if not event.touch {
+    @is_pressed = event.button == 0 and not event.ctrl
+  } else if @slide is none {
+    @slide = Slide { finger: event.id, from: spot_of(event), pin: piece.pin }
+  }
+}
+
+fn slide_to(event: PointerEvent) {
+  if edit @slide is some(slide) and slide.finger == event.id {
+    spot = spot_of(event)
+    across = (spot.x - slide.from.x).round().to_int_clamped()
+    down = (spot.y - slide.from.y).round().to_int_clamped()
+    if across != 0 or down != 0 { slide.has_moved = true }
+    session.aim(grid.nearest_cell(slide.pin.x + across, slide.pin.y + down))
+  }
+}
+
+// Returns the slide that this finger was making, if any.
+fn end_slide(event: PointerEvent) -> Slide? {
+  if @slide?.finger == event.id { @slide.take() } else { none }
+}
+
+fn finish(event: PointerEvent) {
+  if event.touch {
+    if end_slide(event) is some(ended) and not ended.has_moved { carry_to(event) }
+  } else if @is_pressed and cell_under(event) is some(cell) {
+    session.aim(cell)
+    session.pin()
+  }
+}
+
+// This lies over your sun.
+pub view AimingPad() {
+  <div
+    id="sun"
+    class.is-holding={session.held is not none}
+    on.pointerdown={begin(event)}
+    on.pointermove={if event.touch { slide_to(event) } else { carry_to(event) }}
+    on.pointerup={finish(event)}
+    on.pointercancel={_ = end_slide(event)}
+    on.contextmenu.prevent={if @slide is none { session.turn() }}
+  ></div>
+}

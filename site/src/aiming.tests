@@ -1,0 +1,75 @@
+import test_tabs { css }
+import ./steps { aim, click_here, open_game, pixels, plaque, round, sun }
+
+with test_tabs
+
+test "a cutout can be dragged from its card to the sun" {
+  tab = open_game()
+  tab.hover("Fan")
+  tab.pointer_down()
+  aim(tab, 18, 15)
+  tab.pointer_up()
+  expect plaque(tab, "you") == "You 2 16 matched − 14 spilled"
+}
+
+test "a click with an empty hand pins nothing, so a double click plays one round" {
+  tab = open_game()
+  aim(tab, 12, 12)
+  click_here(tab)
+  steps.pin(tab, "Fan", 11, 15)
+  click_here(tab)
+  expect round(tab) == "Round 2 of 8"
+}
+
+test "a press that ends off the sun, or began on something else, pins nothing" {
+  tab = open_game()
+  tab.click("Fan")
+  aim(tab, 12, 12)
+  tab.pointer_down()
+  aim(tab, 27, 12)
+  tab.pointer_up()
+  tab.hover("Flip")
+  tab.pointer_down()
+  aim(tab, 12, 12)
+  tab.pointer_up()
+  expect round(tab) == "Round 1 of 8" and tab.is_enabled("Pin")
+}
+
+test "a right click turns the cutout without pinning it" {
+  tab = open_game()
+  tab.click("Bottle")
+  aim(tab, 10, 14)
+
+  // Upright, one of its 18 cells sticks out of the hare's back.
+  expect tab.texts(css(".gain"))[0] == "+16 right now"
+  tab.right_click(sun())
+  expect tab.texts(css(".gain"))[0] == "+18 right now"
+}
+
+test "a tap places the cutout, a slide moves it from afar, and only Pin pins it" {
+  tab = open_game()
+  tab.tap("Fan")
+  tab.finger_down(sun(), pixels(tab, 11), pixels(tab, 15))
+  tab.finger_up()
+  expect tab.texts(css(".gain"))[0] == "+30 right now"
+  tab.finger_down(sun(), pixels(tab, 5), pixels(tab, 22))
+  tab.finger_move(sun(), pixels(tab, 12), pixels(tab, 22))
+  tab.finger_up()
+  expect round(tab) == "Round 1 of 8"
+  tab.tap("Pin")
+  expect plaque(tab, "you") == "You 2 16 matched − 14 spilled"
+}
+
+test "a slide survives a second finger, and another can follow one that was interrupted" {
+  tab = open_game()
+  tab.tap("Fan")
+  tab.finger_down(sun(), pixels(tab, 5), pixels(tab, 19))
+  tab.finger_down(sun(), pixels(tab, 20), pixels(tab, 5), finger: 2)
+  tab.finger_up(finger: 2)
+  tab.finger_move(sun(), pixels(tab, 4), pixels(tab, 22))
+  tab.cancel_touch()
+  expect tab.texts(css(".gain"))[0] == "+30 right now"
+  tab.finger_down(sun(), pixels(tab, 18), pixels(tab, 15))
+  tab.finger_up()
+  expect tab.texts(css(".gain"))[0] == "+2 right now"
+}

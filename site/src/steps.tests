@@ -1,0 +1,60 @@
+// Steps that the page tests share.
+import test_tabs { BrowserTab, css, open_tab }
+
+// In deal 3, the moon comes from the north west, and veers left and then right.
+pub fn open_game() -> BrowserTab {
+  tab = open_tab("/?deal=3&request=hare&rivals=novices")
+  tab.set_frame_rate(4)
+  tab.click("Begin the eclipse")
+  tab
+}
+
+pub fn sun() -> Text { css("#sun") }
+
+// How many pixels from the sun's edge the middle of a row or a column is.
+pub fn pixels(tab: BrowserTab, place: Int) -> F64 {
+  (F64(place) + 0.5) * tab.bounding_box(sun()).width / 25.0
+}
+
+pub fn aim(tab: BrowserTab, x: Int, y: Int) { tab.point_at(sun(), pixels(tab, x), pixels(tab, y)) }
+
+pub fn click_here(tab: BrowserTab) {
+  tab.pointer_down()
+  tab.pointer_up()
+}
+
+pub fn pin(tab: BrowserTab, card: Str, x: Int, y: Int) {
+  tab.click(card)
+  aim(tab, x, y)
+  click_here(tab)
+}
+
+pub fn round(tab: BrowserTab) -> Text { tab.texts(css("h1")).join("") }
+
+pub fn plaque(tab: BrowserTab, who: Str) -> Text { tab.texts(css(".{who} .plaque")).join("") }
+
+// Reads part of a row of a sun from its pixels. "." is sunlight, "o" the bare request, "#" a match,
+// "x" a spill, "+" and "-" the held cutout's gains and losses, and "m" the moon.
+pub fn read_row(tab: BrowserTab, who: Str, row: Int, from: Int, to: Int) -> Text {
+  canvas = css(".{who} canvas")
+  cell = tab.bounding_box(canvas).width / 39.0
+  var marks = ""
+  for column in from..=to {
+    // This is off the middle of the cell, to miss any pin, dot or mark.
+    color = tab.color_at(canvas, (F64(column) + 7.22) * cell, (F64(row) + 7.22) * cell)
+    marks.add(mark_for(color.r, color.g, color.b))
+  }
+
+  marks
+}
+
+table mark_for(red: Int, green: Int, blue: Int) -> Str {
+  200..=255 | 175..=255 | 100..=255 => "."
+  200..=255 | 130..=174 | 50..=99   => "o"
+  15..=40   | 5..=25    | 25..=48   => "#"
+  125..=155 | 20..=45   | 50..=80   => "x"
+  10..=50   | 85..=120  | 70..=110  => "+"
+  195..=225 | 40..=75   | 65..=100  => "-"
+  20..=70   | 26..=70   | 55..=120  => "m"
+  _         | _         | _         => "?"
+}
