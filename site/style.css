@@ -18,6 +18,7 @@
   --card: var(--plum);
   --popover: var(--plum);
   --muted: #31214a;
+  --secondary: #3a2952;
   --accent: var(--edge);
   --border: var(--edge);
   --muted-foreground: var(--lilac);
@@ -74,7 +75,7 @@ button.paper {
   box-shadow: inset 0 0 0 3px #efe0be, inset 0 0 0 4px #a67c4a80, 0 3px 8px #0007;
   color: var(--ink);
   font: 0.9rem var(--serif);
-  transition: translate 0.15s, box-shadow 0.15s;
+  transition: box-shadow 0.15s;
   user-select: none;
 }
 
@@ -87,3 +88,7 @@ button.paper[aria-pressed="true"] {
 }
 
 .thumbnail { width: 100%; aspect-ratio: 1; }
+
+@media (prefers-reduced-motion: reduce) {
+  * { animation: none !important; transition: none !important; }
+}

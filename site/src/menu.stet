@@ -1,5 +1,6 @@
 // The first screen, where a rehearsal shows off the request that's being considered.
 import router
+import ./eclipse
 import ./game { Setup }
 import ./links
 import ./requests { Request }
@@ -23,10 +24,7 @@ fn begin() {
 }
 
 pub view Menu() {
-  live rehearsal =
-    game.rehearsal(Setup { deal: rehearsed_deal, request: @request, skill: :apprentices })
-
-  <div class="sky"><Theater shown={@rehearsal} step={3}/></div>
+  <div class="sky"><Rehearsal key={@request}/></div>
   <form class="panel menu" on.submit={begin()}>
     <h1>"Shadows " <br/> <small>"for the"</small> " Eclipse"</h1>
     <p>
@@ -40,6 +38,21 @@ pub view Menu() {
     }
     <button class="primary">"Begin the eclipse"</button>
   </form>
+}
+
+view Rehearsal() {
+  live rehearsal =
+    game.rehearsal(Setup { deal: rehearsed_deal, request: @request, skill: :apprentices })
+  var step: eclipse.Step = 0
+
+  task perform {
+    for next in 1..=eclipse.rounds {
+      await sleep(if next == 1 { 700ms } else { 2s })
+      @step = next
+    }
+  }
+
+  <Theater shown={@rehearsal} step={@step}/>
 }
 
 view RequestChoice() {

@@ -5,7 +5,7 @@ h1 small { color: var(--paper); font-size: 0.55em; font-style: italic; }
 .news { min-height: 2lh; margin: 0; font-size: 0.85rem; }
 
 /* A pack keeps its room as it dwindles, so the buttons stay where they are. */
-.cards { grid-template-rows: repeat(3, var(--card-height)); }
+.cards { grid-template-rows: repeat(3, var(--card-height)); animation: arrive 0.45s ease-out; }
 .paper { align-content: center; }
 .paper :global(.thumbnail) { max-width: calc(var(--card-height) - 1.9rem); }
 
@@ -21,3 +21,7 @@ h1 small { color: var(--paper); font-size: 0.55em; font-style: italic; }
 
 .forecast { display: grid; grid-template-columns: auto 1fr; gap: 0.6rem; min-height: 3lh; margin: 0; font-size: 0.8rem; }
 .forecast :global(svg) { margin-top: 0.2em; }
+
+@keyframes arrive {
+  from { opacity: 0; filter: brightness(1.6); }
+}

@@ -20,6 +20,8 @@ pub data Scene {
   request: Request,
   lighting: Lighting,
   pieces: List<Piece>,
+  // This fades from 1 to 0 after the last piece is pinned.
+  flash: F64,
   held: Piece?,
 }
 
@@ -32,7 +34,7 @@ pub fn draw(pen: Pen, scene: Scene) {
   // What the moon has hidden lingers as a ghost, so the figure can still be recognized.
   pen.fill_style = "#8f8ad826"
   pen.fill(paint.squares(request))
-  pen.fill_style = "#120d2a80"
+  pen.fill_style = "#120d2a50"
   pen.fill(paint.squares(scoring.shadow_of(scene.pieces).keys()))
   paint.outline(pen, request, "#7673b8", 0.07)
 
@@ -50,6 +52,7 @@ pub fn draw(pen: Pen, scene: Scene) {
   for piece in scene.pieces { draw_pin(pen, piece) }
   pen.restore()
 
+  if scene.pieces.last() is some(newest) { draw_flash(pen, newest, scene.flash) }
   if scene.held is some(piece) { draw_held(pen, piece, scene) }
 }
 
@@ -68,6 +71,15 @@ fn draw_pin(pen: Pen, piece: Piece) {
   paint.disc(pen, x, y, 0.22)
   pen.fill_style = "#fff3c9"
   paint.disc(pen, x - 0.06, y - 0.06, 0.08)
+}
+
+fn draw_flash(pen: Pen, piece: Piece, strength: F64) {
+  (x, y) = paint.middle_of(piece.pin)
+  pen.global_alpha = strength
+  paint.outline(pen, piece.cells(), "#fffbe6", 0.3)
+  pen.fill_style = "#fffbe670"
+  paint.disc(pen, x, y, 6.0 - 5.5 * strength)
+  pen.global_alpha = 1
 }
 
 // What a cell of the held cutout would do to the score. A mark says so as well as a color.

@@ -1,6 +1,6 @@
 /* A booth is a sun, a puppeteer who is a fifth as tall, and a plaque on the ground. */
 .theater {
-  --ground: 5.25rem;
+  --ground: 5.75rem;
   --tallest-sun: calc((100cqh - var(--ground) - 4.5rem) / 1.2);
   --sun: min(56cqw, var(--tallest-sun));
   position: absolute;
@@ -67,3 +67,19 @@
 .plaque p { margin: 0; color: var(--muted-foreground); font-size: 0.8rem; }
 .plaque span { white-space: nowrap; }
 .score { margin-left: 0.15em; color: var(--gold); font-size: 1.6em; }
+
+.pack { display: flex; justify-content: center; animation: pass 0.9s ease-out; }
+
+.pack i {
+  width: 0.65rem;
+  height: 0.9rem;
+  margin-inline: -0.1rem;
+  border: 1px solid var(--ink);
+  border-radius: 2px;
+  background: #d9bf96;
+  rotate: 8deg;
+}
+
+@keyframes pass {
+  from { translate: 36cqw; opacity: 0.3; }
+}

@@ -6,6 +6,7 @@ import ./game { Game }
 import ./landscape
 import ./lighting { Lighting }
 import ./paint
+import ./playback
 import ./session
 import ./scoring { Tally }
 import ./stage_picture { Scene }
@@ -16,32 +17,49 @@ const seats: List<Puppeteer> = [:vesper, :you, :moth]
 
 // Shows a game as it stood at a step. The children lie over your sun.
 pub view Theater(shown: Game, step: Step, children: view()) {
-  live light = Lighting(shown.course, step)
+  live playhead = playback.playhead(step)
+  live time = @playhead.time
+  live last_step = @time.floor().to_int_clamped(0, rounds)
+  live next_step = @time.ceil().to_int_clamped(0, rounds)
+  live phase = @time - F64(@last_step)
+
+  // The new pieces flash as they're pinned, and then the moon moves.
+  live pinned = if @last_step < step { @last_step + 1 } else { @next_step }
+  live flash = if @last_step < step { 1.0 - playback.ease(@phase, 0.0, 0.5) } else { 0.0 }
+  live last_light = Lighting(shown.course, @last_step)
+  live next_light = Lighting(shown.course, @next_step)
+  live light = @last_light.toward(@next_light, playback.ease(@phase, 0.15, 1.0))
+
+  fn scene_for(who: Puppeteer) -> Scene {
+    Scene {
+      who,
+      request: shown.setup.request,
+      lighting: @light,
+      pieces: shown.draft.pieces.of(who)[..@pinned],
+      flash: @flash,
+      held: if who == :you { session.held } else { none },
+    }
+  }
 
   <div class="theater">
-    <Backdrop darkness={F64(step) / F64(rounds)}/>
+    <Backdrop darkness={@time / F64(rounds)}/>
     for who in seats {
       <section class="booth {who.name}" aria-label={who.title}>
         <div class="stage">
-          <Stage
-            scene={Scene {
-              who,
-              request: shown.setup.request,
-              lighting: @light,
-              pieces: shown.draft.pieces.of(who)[..step],
-              held: if who == :you { session.held } else { none },
-            }}
-          />
+          <Stage scene={scene_for(who)}/>
           if who == :you { children() }
         </div>
-        <Plaque who={who} tally={shown.tally(who, step)}/>
+        <Plaque who={who} tally={shown.tally(who, step)} pack_size={draft.pack_size - step}/>
       </section>
     }
   </div>
 }
 
-view Plaque(who: Puppeteer, tally: Tally) {
+view Plaque(who: Puppeteer, tally: Tally, pack_size: Int) {
   <div class="plaque">
+    <div class="pack" key={pack_size} role="img" aria-label="A pack of {pack_size}">
+      for _ in 0..pack_size { <i></i> }
+    </div>
     <h2>"{who.title} " <b class="score">{words.number(tally.score())}</b></h2>
     <p><span>"{tally.matched} matched"</span>" "<span>"− {tally.spilled} spilled"</span></p>
   </div>
