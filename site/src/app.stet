@@ -1,18 +1,36 @@
 // Shadows for the Eclipse: a drafting game that's played against a shrinking sun.
+import widgets/toasts
 import ./aiming { AimingPad }
+import ./eclipse { Step, rounds }
 import ./game { Game }
 import ./menu { Menu }
 import ./play { Play }
+import ./results { Results }
 import ./session
 import ./theater { Theater }
 
 view Page() {
   <main class="dark" on.pointerup={aiming.end_press()}>
     if session.current is some(playing) { <Performance playing={playing}/> } else { <Menu/> }
+    <toasts.ToastList/>
   </main>
 }
 
 view Performance(playing: Game) {
-  <div class="sky"><Theater shown={playing} step={playing.draft.step}><AimingPad/></Theater></div>
-  if not playing.draft.is_over() { <Play playing={playing}/> }
+  var replay_step: Step = rounds
+
+  <div class="sky">
+    <Theater
+      shown={playing}
+      step={min(playing.draft.step, @replay_step)}
+      is_curtain_call={playing.draft.is_over()}
+    >
+      if not playing.draft.is_over() { <AimingPad/> }
+    </Theater>
+  </div>
+  if playing.draft.is_over() {
+    <Results finished={playing} replay_step={edit @replay_step}/>
+  } else {
+    <Play playing={playing}/>
+  }
 }

@@ -84,8 +84,12 @@ pub fn Game.swallowed(self, who: Puppeteer) -> Tally {
 pub fn Game.score(self, who: Puppeteer) -> Int { @tally(who, @draft.step).score() }
 
 // Puppeteers who tie share the lead.
-pub fn Game.is_leading(self, who: Puppeteer) -> Bool {
-  Puppeteer.all.all(other => @score(other) <= @score(who))
+pub fn Game.leaders(self) -> List<Puppeteer> {
+  claim every who: Puppeteer {
+    result.has(who) == every other: Puppeteer { @score(other) <= @score(who) }
+  }
+
+  Puppeteer.all.filter(who => Puppeteer.all.all(other => @score(other) <= @score(who)))
 }
 
 // A finished game in which your seat is played as the rivals' are.

@@ -68,5 +68,5 @@ test "what the moon swallowed and what it left add up to the whole shadow" {
 
 test "puppeteers who tie all lead" {
   game = Game(Setup { deal: 1, request: :hare, skill: :masters })
-  expect Puppeteer.all.all(who => game.is_leading(who))
+  expect game.leaders() == Puppeteer.all
 }

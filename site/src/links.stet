@@ -1,5 +1,7 @@
 // A link can name a deal, so that a friend gets the same packs and the same moon.
+import browser
 import router
+import widgets/toasts
 import ./game { Deal, Setup }
 import ./requests { Request }
 import ./rivals { Skill }
@@ -11,5 +13,15 @@ fn read_challenge() -> Setup? {
     deal: try Deal.of(try router.query("deal")?.to_int()),
     request: try Request.from_name(try router.query("request")),
     skill: try Skill.from_name(try router.query("rivals")),
+  }
+}
+
+pub fn share(setup: Setup) {
+  link = "{window.location.origin}{window.location.pathname}"
+    + "?deal={setup.deal}&request={setup.request.name}&rivals={setup.skill.name}"
+  if await Clipboard.write(link) {
+    toasts.show("The link is copied. It deals the same packs under the same moon.")
+  } else {
+    toasts.show("Send your friend this link: {link}", duration: 0s)
   }
 }

@@ -11,6 +11,11 @@ pub fn start(setup: Setup) {
   @held = none
 }
 
+pub fn leave() {
+  @current = none
+  @held = none
+}
+
 // A new cutout takes the place of the one that was held, so the two are easy to compare.
 pub fn hold(cutout: Cutout) {
   if @held?.cutout != cutout { @held = Piece { cutout, pin: @held?.pin else grid.center } }

@@ -58,3 +58,25 @@ table mark_for(red: Int, green: Int, blue: Int) -> Str {
   20..=70   | 26..=70   | 55..=120  => "m"
   _         | _         | _         => "?"
 }
+
+// The figures that the tests expect of this game came from a separate model of the rules.
+pub fn play_to_win(tab: BrowserTab) {
+  pin(tab, "Wedge", 9, 5)
+  pin(tab, "Fish", 14, 15)
+  pin(tab, "Boot", 9, 19)
+  pin(tab, "Bowl", 16, 11)
+  expect tab.has_text(css(".news"), "comes back in round 8.")
+  pin(tab, "Ribbon", 10, 16)
+  expect tab.has_text(css(".news"), "You won't see this pack again.")
+  pin(tab, "Comb", 3, 17)
+  pin(tab, "Crescent", 16, 18)
+  pin(tab, "Key", 8, 18)
+}
+
+// Pins the first card of each pack in the middle of the sun.
+pub fn play_to_lose(tab: BrowserTab) {
+  for _ in 0..8 {
+    tab.click(css(".paper:first-child"))
+    tab.click("Pin")
+  }
+}

@@ -37,6 +37,27 @@
   margin-inline: -2cqw;
 }
 
+.curtain-call .booth {
+  flex-shrink: 1;
+  width: min(23cqw, var(--tallest-sun) * 0.55);
+  margin-inline: 1cqw;
+  transition: width 1.2s 1s, margin 1.2s 1s;
+}
+
+.curtain-call .winner { width: min(45cqw, var(--tallest-sun) * 0.9); }
+
+.crown {
+  position: absolute;
+  inset: auto 0 104%;
+  z-index: 1;
+  display: grid;
+  justify-content: center;
+  color: var(--gold);
+  filter: drop-shadow(0 0 10px #ffb347);
+}
+
+.crown :global(svg) { width: max(4.5cqw, 1.5rem); height: auto; fill: currentColor; }
+
 /* This box is exactly the grid. */
 .stage {
   position: relative;

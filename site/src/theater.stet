@@ -1,5 +1,6 @@
 // The sky, with a sun and a score for each puppeteer.
 import browser
+import icons { Icon }
 import ./draft { Puppeteer }
 import ./eclipse { Step, rounds }
 import ./game { Game }
@@ -15,8 +16,9 @@ import ./words
 // Packs travel from right to left.
 const seats: List<Puppeteer> = [:vesper, :you, :moth]
 
-// Shows a game as it stood at a step. The children lie over your sun.
-pub view Theater(shown: Game, step: Step, children: view()) {
+// Shows a game as it stood at a step. The children lie over your sun. At the curtain call, the
+// winners' suns grow and are crowned.
+pub view Theater(shown: Game, step: Step, is_curtain_call: Bool = false, children: view()) {
   live playhead = playback.playhead(step)
   live time = @playhead.time
   live last_step = @time.floor().to_int_clamped(0, rounds)
@@ -30,6 +32,8 @@ pub view Theater(shown: Game, step: Step, children: view()) {
   live next_light = Lighting(shown.course, @next_step)
   live light = @last_light.toward(@next_light, playback.ease(@phase, 0.15, 1.0))
 
+  live winners: List<Puppeteer> = if is_curtain_call { shown.leaders() } else { [] }
+
   fn scene_for(who: Puppeteer) -> Scene {
     Scene {
       who,
@@ -41,13 +45,16 @@ pub view Theater(shown: Game, step: Step, children: view()) {
     }
   }
 
-  <div class="theater">
+  <div class="theater" class.curtain-call={is_curtain_call}>
     <Backdrop darkness={@time / F64(rounds)}/>
     for who in seats {
-      <section class="booth {who.name}" aria-label={who.title}>
+      <section class="booth {who.name}" class.winner={@winners.has(who)} aria-label={who.title}>
         <div class="stage">
           <Stage scene={scene_for(who)}/>
           if who == :you { children() }
+          if @winners.has(who) and step == rounds {
+            <span class="crown"><Icon name={icons.crown}/></span>
+          }
         </div>
         <Plaque who={who} tally={shown.tally(who, step)} pack_size={draft.pack_size - step}/>
       </section>

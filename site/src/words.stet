@@ -1,4 +1,5 @@
 // How the page words its numbers and its news.
+import ./requests { Request }
 import ./draft { Draft, Puppeteer }
 import ./eclipse { Step, early_veer_step, late_veer_step, rounds }
 
@@ -37,4 +38,23 @@ pub fn forecast(step: Step) -> Text {
   }
 
   "The bigger a cell's dot, the likelier the moon is to take it. The moon veers {veers}."
+}
+
+pub fn verdict(leaders: [Puppeteer], request: Request) -> Text {
+  match leaders {
+    [winner] =>
+      "{winner.title} cast the finest {request.name}{if winner == :you { "!" } else { "." }}"
+    [first, second] => "{first.title} and {second.title} share the applause."
+    else => "All three of you share the applause."
+  }
+}
+
+pub fn moment(step: Step) -> Text {
+  if step == 0 {
+    "Before the first pick"
+  } else if step == rounds {
+    "The final shadows"
+  } else {
+    "After round {step}"
+  }
 }

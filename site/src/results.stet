@@ -1,0 +1,43 @@
+// The panel that gives the verdict, and replays the eclipse.
+import icons { Icon }
+import ./eclipse { Step, rounds }
+import ./game { Game }
+import ./links
+import ./session
+import ./words
+
+pub view Results(finished: Game, edit replay_step: Step) {
+  live yours = finished.tally(:you, rounds)
+  live swallowed = finished.swallowed(:you)
+
+  <section class="panel results" aria-label="Results">
+    <div>
+      <p class="eyebrow">"Deal {finished.setup.deal}, against {finished.setup.skill.name}"</p>
+      <h1 tabindex="-1" autofocus>{words.verdict(finished.leaders(), finished.setup.request)}</h1>
+    </div>
+    <ul>
+      <li>
+        <b>{words.number(@yours.score())}</b>" "
+        <span>"scored, out of a possible {@yours.perfect_score()}"</span>
+      </li>
+      <li><b>"{@swallowed.matched}"</b>" "<span>"of your matches went under the moon"</span></li>
+      <li><b>"{@swallowed.spilled}"</b>" "<span>"of your spills went with them"</span></li>
+    </ul>
+    <label>
+      "Replay the eclipse"
+      <input
+        type="range"
+        aria-label="Replay the eclipse"
+        aria-valuetext={words.moment(@replay_step)}
+        min="0"
+        max={rounds}
+        value={edit @replay_step}
+      />
+      <small>{words.moment(@replay_step)}</small>
+    </label>
+    <button class="primary" on.click={session.leave()}>"Play again"</button>
+    <button on.click={await links.share(finished.setup)}>
+      <Icon name={icons.link}/>"Challenge a friend to this deal"
+    </button>
+  </section>
+}
