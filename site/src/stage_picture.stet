@@ -2,6 +2,7 @@
 import browser
 import ./cutouts { Piece }
 import ./draft { Puppeteer }
+import ./eclipse { Moon }
 import ./figures
 import ./grid
 import ./grid { Cell }
@@ -25,11 +26,16 @@ pub data Scene {
   held: Piece?,
 }
 
+// The glow and the moon have a canvas of their own, so that they pass behind a neighbor's sun.
+pub fn draw_glow(pen: Pen, moon: Moon) {
+  pen.translate(margin, margin)
+  sun_picture.draw_halo(pen, margin)
+  sun_picture.draw_moon(pen, moon, margin)
+}
+
 pub fn draw(pen: Pen, scene: Scene) {
   request = scene.request.silhouette().keys()
   pen.translate(margin, margin)
-  sun_picture.draw_halo(pen, margin)
-  sun_picture.draw_moon(pen, scene.lighting.moon, margin)
 
   // What the moon has hidden lingers as a ghost, so the figure can still be recognized.
   pen.fill_style = "#8f8ad826"

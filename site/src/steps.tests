@@ -34,15 +34,16 @@ pub fn round(tab: BrowserTab) -> Text { tab.texts(css("h1")).join("") }
 pub fn plaque(tab: BrowserTab, who: Str) -> Text { tab.texts(css(".{who} .plaque")).join("") }
 
 // Reads part of a row of a sun from its pixels. "." is sunlight, "o" the bare request, "#" a match,
-// "x" a spill, "+" and "-" the held cutout's gains and losses, and "m" the moon.
+// "x" a spill, "+" and "-" the held cutout's gains and losses, and "m" a cell that the moon shows
+// through.
 pub fn read_row(tab: BrowserTab, who: Str, row: Int, from: Int, to: Int) -> Text {
-  canvas = css(".{who} canvas")
+  canvas = css(".{who} .shadows")
   cell = tab.bounding_box(canvas).width / 39.0
   var marks = ""
   for column in from..=to {
     // This is off the middle of the cell, to miss any pin, dot or mark.
     color = tab.color_at(canvas, (F64(column) + 7.22) * cell, (F64(row) + 7.22) * cell)
-    marks.add(mark_for(color.r, color.g, color.b))
+    marks.add(if color.a < 200 { "m" } else { mark_for(color.r, color.g, color.b) })
   }
 
   marks
@@ -55,7 +56,6 @@ table mark_for(red: Int, green: Int, blue: Int) -> Str {
   125..=155 | 20..=45   | 50..=80   => "x"
   10..=50   | 85..=120  | 70..=110  => "+"
   195..=225 | 40..=75   | 65..=100  => "-"
-  20..=70   | 26..=70   | 55..=120  => "m"
   _         | _         | _         => "?"
 }
 

@@ -75,6 +75,8 @@
   pointer-events: none;
 }
 
+.shadows { z-index: 1; }
+
 .plaque {
   position: relative;
   z-index: 1;

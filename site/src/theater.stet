@@ -50,6 +50,7 @@ pub view Theater(shown: Game, step: Step, is_curtain_call: Bool = false, childre
     for who in seats {
       <section class="booth {who.name}" class.winner={@winners.has(who)} aria-label={who.title}>
         <div class="stage">
+          <Glow moon={@light.moon}/>
           <Stage scene={scene_for(who)}/>
           if who == :you { children() }
           if @winners.has(who) and step == rounds {
@@ -83,10 +84,24 @@ view Stage(scene: Scene) {
   }
 
   <canvas
+    class="shadows"
     role="img"
     aria-label="A {scene.request.name} on the sun, with {Int(scene.pieces.size).with_noun("cutout", "cutouts")} pinned"
     on.mount={@easel.mount(element)}
   ></canvas>
+}
+
+view Glow(moon: eclipse.Moon) {
+  live easel = paint.easel()
+
+  task redraw {
+    restart on moon, @easel.size
+
+    pen = @easel.fresh_pen(stage_picture.width) else return
+    stage_picture.draw_glow(pen, moon)
+  }
+
+  <canvas class="glow" aria-hidden="true" on.mount={@easel.mount(element)}></canvas>
 }
 
 view Backdrop(darkness: F64) {
