@@ -13,7 +13,8 @@
   --font-heading: var(--serif);
 }
 
-:root, .dark {
+/* The page is always dark. */
+.dark {
   --background: var(--ink);
   --card: var(--plum);
   --popover: var(--plum);
@@ -24,6 +25,7 @@
   --muted-foreground: var(--lilac);
 }
 
+body { background: var(--ink); }
 h1, h2, h3 { font-family: var(--serif); letter-spacing: 0; }
 
 /* Every screen is a sky with a panel beside it. */

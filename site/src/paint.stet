@@ -45,10 +45,18 @@ pub fn disc(pen: Pen, x: F64, y: F64, radius: F64) {
 
 pub fn middle_of(cell: Cell) -> (F64, F64) { (F64(cell.x) + 0.5, F64(cell.y) + 0.5) }
 
-// The squares share a path, so no seams show between them.
+// The squares share a path, so no seams show between them. Neighbors in a row share a rectangle,
+// which is much quicker to paint.
 pub fn squares(cells: [Cell]) -> Path2D {
   path = Path2D()
-  for cell in cells { path.rect(cell.x, cell.y, 1, 1) }
+  var run = 0
+  for i, cell in cells {
+    run += 1
+    if cells.get(i + 1) is some(next) and next.y == cell.y and next.x == cell.x + 1 { continue }
+    path.rect(cell.x + 1 - run, cell.y, run, 1)
+    run = 0
+  }
+
   path
 }
 

@@ -46,7 +46,8 @@ pub view Theater(shown: Game, step: Step, is_curtain_call: Bool = false, childre
   }
 
   <div class="theater" class.curtain-call={is_curtain_call}>
-    <Backdrop darkness={@time / F64(rounds)}/>
+    <Backdrop hour={:day} opacity={1.0}/>
+    <Backdrop hour={:dusk} opacity={@time / F64(rounds)}/>
     for who in seats {
       <section class="booth {who.name}" class.winner={@winners.has(who)} aria-label={who.title}>
         <div class="stage">
@@ -104,16 +105,21 @@ view Glow(moon: eclipse.Moon) {
   <canvas class="glow" aria-hidden="true" on.mount={@easel.mount(element)}></canvas>
 }
 
-view Backdrop(darkness: F64) {
+view Backdrop(hour: landscape.Hour, opacity: F64) {
   live easel = paint.easel()
 
   task redraw {
-    restart on darkness, @easel.size
+    restart on hour, @easel.size
 
     (width, height) = @easel.size
     pen = @easel.fresh_pen(width) else return
-    landscape.draw(pen, width, height, darkness)
+    landscape.draw(pen, width, height, hour)
   }
 
-  <canvas class="backdrop" aria-hidden="true" on.mount={@easel.mount(element)}></canvas>
+  <canvas
+    class="backdrop"
+    style.opacity={opacity}
+    aria-hidden="true"
+    on.mount={@easel.mount(element)}
+  ></canvas>
 }
