@@ -35,7 +35,7 @@ main {
   height: 100dvh;
 }
 
-.sky { position: relative; container-type: size; }
+.sky { position: relative; grid-area: 1 / 1; container-type: size; }
 
 .panel {
   display: flex;

@@ -16,6 +16,9 @@ pub fn press() { @is_pressed = true }
 
 pub fn end_press() { @is_pressed = false }
 
+// Enter pins only while the sun has the focus, which leaves it free to press buttons.
+pub fn focus() { Window.focus("sun") }
+
 fn spot_of(event: PointerEvent) -> Spot {
   Spot { x: event.x / event.width * F64(grid.side), y: event.y / event.height * F64(grid.side) }
 }
@@ -66,6 +69,10 @@ fn finish(event: PointerEvent) {
 pub view AimingPad() {
   <div
     id="sun"
+    role="application"
+    aria-label="Your sun. The arrow keys move a cutout, and Enter pins it."
+    tabindex="0"
+    on.keydown.enter={if not event.repeat { session.pin() }}
     class.is-holding={session.held is not none}
     on.pointerdown={begin(event)}
     on.pointermove={if event.touch { slide_to(event) } else { carry_to(event) }}

@@ -1,8 +1,12 @@
 // Shadows for the Eclipse: a drafting game that's played against a shrinking sun.
+import widgets/dialog
 import widgets/toasts
+import widgets/tooltips
+import ./toolbar { Toolbar }
 import ./aiming { AimingPad }
 import ./eclipse { Step, rounds }
 import ./game { Game }
+import ./keys
 import ./menu { Menu }
 import ./play { Play }
 import ./results { Results }
@@ -10,8 +14,11 @@ import ./session
 import ./theater { Theater }
 
 view Page() {
-  <main class="dark" on.pointerup={aiming.end_press()}>
+  <main class="dark" on.pointerup={aiming.end_press()} on.keydown={keys.press(event)}>
+    <Toolbar/>
     if session.current is some(playing) { <Performance playing={playing}/> } else { <Menu/> }
+    <dialog.ConfirmDialog/>
+    <tooltips.Tooltips/>
     <toasts.ToastList/>
   </main>
 }

@@ -25,3 +25,9 @@ h1 small { color: var(--paper); font-size: 0.55em; font-style: italic; }
 @keyframes arrive {
   from { opacity: 0; filter: brightness(1.6); }
 }
+
+.key { position: absolute; inset: 0.3rem auto auto 0.55rem; color: #6b4a28; font-size: 0.75rem; }
+
+@media (hover: none) {
+  .key { display: none; }
+}

@@ -17,7 +17,9 @@ pub view Play(playing: Game) {
       <p class="news">{words.pack_news(playing.draft)}</p>
     </div>
     <div class="cards" key={@step}>
-      for place, cutout in playing.draft.packs.you key place { <Card cutout={cutout}/> }
+      for place, cutout in playing.draft.packs.you key place {
+        <Card cutout={cutout} number={place + 1}/>
+      }
     </div>
     <Prospect playing={playing}/>
     <Tools/>
@@ -25,7 +27,7 @@ pub view Play(playing: Game) {
   </section>
 }
 
-view Card(cutout: Cutout) {
+view Card(cutout: Cutout, number: Int) {
   live pose = if session.held is some(piece) and piece.cutout == cutout {
     some(piece.pose)
   } else {
@@ -42,8 +44,12 @@ view Card(cutout: Cutout) {
     class="plain paper"
     aria-pressed={@pose is not none}
     on.pointerdown={begin_drag(event)}
-    on.click={session.hold(cutout)}
+    on.click={
+      session.hold(cutout)
+      aiming.focus()
+    }
   >
+    <span class="key" aria-hidden="true">"{number}"</span>
     <Thumbnail cells={Piece { cutout, pose: @pose else Pose {} }.cells()} span={9.5}/>
     <span class="name">{cutout.title}</span>
   </button>

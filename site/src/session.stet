@@ -6,6 +6,13 @@ import ./grid { Cell }
 pub var current: Game? = none
 pub var held: Piece? = none
 
+// The cutout that's left in the last pack can't be picked.
+pub live on_offer: List<Cutout> = if @current is some(playing) and not playing.draft.is_over() {
+  playing.draft.packs.you
+} else {
+  []
+}
+
 pub fn start(setup: Setup) {
   @current = Game(setup)
   @held = none
@@ -21,8 +28,16 @@ pub fn hold(cutout: Cutout) {
   if @held?.cutout != cutout { @held = Piece { cutout, pin: @held?.pin else grid.center } }
 }
 
+pub fn put_back() { @held = none }
+
 pub fn aim(pin: Cell) {
   if edit @held is some(piece) { piece.pin = pin }
+}
+
+pub fn nudge(across: Int, down: Int) {
+  if @held is some(piece) {
+    aim(grid.nearest_cell(piece.pin.x + across, piece.pin.y + down))
+  }
 }
 
 pub fn turn() {

@@ -1,0 +1,41 @@
+import test_tabs { css }
+import ./steps { open_game, plaque, read_row, round }
+
+with test_tabs
+
+test "a round can be played from the keyboard" {
+  tab = open_game()
+  for key in "5 right right right right right right right left down down down down up".words() {
+    tab.press(key)
+  }
+
+  tab.press("enter")
+  expect plaque(tab, "you") == "You 2 16 matched − 14 spilled"
+
+  // The second pack has only eight cards.
+  tab.press("9")
+  expect tab.is_disabled("Pin")
+}
+
+test "R turns, F flips, and Escape puts the cutout back" {
+  tab = open_game()
+  tab.press("5")
+  tab.press("f")
+  expect read_row(tab, "you", 9, 9, 15) == "...-++o"
+  tab.press("r")
+  expect read_row(tab, "you", 9, 9, 15) == ".---ooo"
+  tab.press("escape")
+  tab.press("enter")
+  expect read_row(tab, "you", 9, 9, 15) == "....ooo" and round(tab) == "Round 1 of 8"
+}
+
+test "holding Enter on a card picks it up, and doesn't go on to pin it" {
+  tab = open_game()
+  tab.focus("Fan")
+  tab.key_down("enter")
+  tab.key_repeat("enter")
+  tab.key_up("enter")
+  expect round(tab) == "Round 1 of 8" and tab.texts(css("[aria-pressed=true] .name")) == ["Fan"]
+  tab.press("enter")
+  expect round(tab) == "Round 2 of 8"
+}

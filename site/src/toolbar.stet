@@ -1,0 +1,54 @@
+// The strip along the top of the sky.
+import icons { Icon }
+import widgets/dialog
+import ./help { Help }
+import ./session
+
+fn give_up() {
+  if await dialog.confirm(
+    "Leave this eclipse?",
+    detail: "Your shadow will be lost.",
+    accept: "Leave",
+    decline: "Stay",
+  ) {
+    session.leave()
+  }
+}
+
+pub view Toolbar() {
+  var shows_help = false
+
+  <header>
+    <p class="hint">
+      if session.held is not none {
+        <span class="for-mouse">
+          "Click the sun to pin it. "
+          <kbd>"R"</kbd>
+          " or a right click turns, and "
+          <kbd>"F"</kbd>
+          " flips."
+        </span>
+        <span class="for-finger">"Slide on the sun, then press Pin."</span>
+      }
+    </p>
+    <button
+      class="ghost icon"
+      aria-label="How to play"
+      data-tip="How to play"
+      on.click={@shows_help = true}
+    >
+      <Icon name={icons.circle_question_mark}/>
+    </button>
+    if not session.on_offer.is_empty() {
+      <button
+        class="ghost icon"
+        aria-label="Leave the game"
+        data-tip="Leave the game"
+        on.click={await give_up()}
+      >
+        <Icon name={icons.log_out}/>
+      </button>
+    }
+  </header>
+  if @shows_help { <Help on.close={@shows_help = false}/> }
+}

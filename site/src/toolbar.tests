@@ -1,0 +1,28 @@
+import test_tabs { css, role }
+import ./steps { open_game, round }
+
+with test_tabs
+
+test "keys that are pressed over the rules leave the held cutout alone" {
+  tab = open_game()
+  tab.click("Fan")
+  tab.click("How to play")
+  expect tab.is_visible(role(:dialog))
+  tab.press("1")
+  tab.press("escape")
+  expect not tab.is_visible(role(:dialog))
+  expect tab.texts(css("[aria-pressed=true] .name")) == ["Fan"]
+}
+
+test "leaving asks first, and the next game starts with an empty hand" {
+  tab = open_game()
+  steps.pin(tab, "Fan", 11, 15)
+  tab.click("Reed")
+  tab.click("Leave the game")
+  tab.click("Stay")
+  expect round(tab) == "Round 2 of 8"
+  tab.click("Leave the game")
+  tab.click("Leave")
+  tab.click("Begin the eclipse")
+  expect round(tab) == "Round 1 of 8" and tab.is_disabled("Pin")
+}
