@@ -1,4 +1,5 @@
 // The paper shapes, and the ways that one can be held against the sun.
+import json { Json }
 import ./grid { Cell }
 
 // A pattern lists its rows from the top, with a space between them.
@@ -25,6 +26,8 @@ pub table Cutout | title: Str | pattern: Str {
   wedge          | "Wedge"    | "#.... ##... ###.. ####. #####"
 }
 
+pub Cutout is Json
+
 // Where a cell of paper is, measured from the cutout's pin.
 pub data Offset { across: Int, down: Int }
 
@@ -44,6 +47,7 @@ pub type QuarterTurns = Int where 0 <= it < 4
 
 // A cutout is flipped first, and then turned clockwise.
 pub data Pose { turns: QuarterTurns = 0, is_flipped: Bool = false }
+pub Pose is Json
 
 pub fn Pose.turned(self) -> Pose { Pose { ..self, turns: (@turns + 1) % 4 } }
 
@@ -65,6 +69,7 @@ fn Pose.apply(self, offset: Offset) -> Offset {
 
 // A cutout in its place on the grid.
 pub data Piece { cutout: Cutout, pose: Pose = Pose {}, pin: Cell = grid.center }
+pub Piece is Json
 
 pub fn Piece.cells(self) -> List<Cell> {
   claim grid.are_distinct(result)

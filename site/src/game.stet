@@ -1,4 +1,5 @@
 // One whole game, which joins the draft, the eclipse and the rivals.
+import json { Json }
 import random
 import ./cutouts { Cutout, Piece }
 import ./draft { Draft, Puppeteer, Refusal, Trio }
@@ -15,6 +16,7 @@ pub const last_deal = 999_999
 pub type Deal = Int where 1 <= it <= last_deal
 
 pub data Setup { deal: Deal, request: Request, skill: Skill }
+pub Setup is Json
 
 pub type Game { pub readonly setup: Setup, pub readonly course: Course, pub readonly draft: Draft }
 

@@ -6,3 +6,5 @@ h1 small { color: var(--paper); font-size: 0.5em; font-style: italic; white-spac
 .segmented button { flex: auto; padding-inline: 0.4rem; }
 .habit { margin-top: 0.5rem; font-size: 0.8rem; }
 p.challenge { color: var(--gold); }
+.cards { row-gap: 0.25rem; }
+.stars { color: var(--gold); letter-spacing: 0.15em; text-align: center; }

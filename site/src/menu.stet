@@ -8,6 +8,7 @@ import ./rivals { Skill }
 import ./session
 import ./theater { Theater }
 import ./thumbnail { Thumbnail }
+import ./saving
 
 // This deal's moon leaves plenty of each silhouette in the light.
 const rehearsed_deal = 3
@@ -70,8 +71,22 @@ view RequestChoice() {
           {choice.title}
         </button>
       }
+      for choice in Request.all { <Stars choice={choice}/> }
     </div>
   </div>
+}
+
+view Stars(choice: Request) {
+  live count = saving.stars(choice)
+  live meaning = if Skill.all.get(@count - 1) is some(beaten) {
+    "Your {choice.name} has won against {beaten.name}"
+  } else {
+    "Your {choice.name} has yet to win"
+  }
+
+  <span class="stars" role="img" aria-label={@meaning} data-tip={@meaning}>
+    "{"★".repeat(@count)}{"☆".repeat(Skill.all.size - @count)}"
+  </span>
 }
 
 view SkillChoice() {

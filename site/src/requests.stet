@@ -1,4 +1,5 @@
 // The silhouettes that the crowd can ask for.
+import json { Json }
 import ./grid { Region }
 
 pub table Request | title: Str {
@@ -6,6 +7,8 @@ pub table Request | title: Str {
   ship            | "Ship"
   teapot          | "Teapot"
 }
+
+pub Request is Json
 
 pub fn Request.silhouette(self) -> read Region {
   match self {

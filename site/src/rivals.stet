@@ -1,4 +1,5 @@
 // How a rival picks. They see their own pack and outlook, and never the moon's true course.
+import json { Json }
 import ./cutouts { Cutout, Piece, Pose }
 import ./grid { Cell }
 import ./outlook { Outlook }
@@ -8,6 +9,8 @@ pub table Skill | title: Str    | habit: Str {
   apprentices   | "Apprentices" | "They aim exactly, but never turn a cutout."
   masters       | "Masters"     | "They try every place, turn and flip."
 }
+
+pub Skill is Json
 
 fn Skill.tries(self, piece: Piece) -> Bool {
   (self == :masters or piece.pose == Pose {}) and @aims_at(piece.pin)

@@ -2,8 +2,10 @@
 import ./cutouts { Cutout, Piece }
 import ./game { Game, Setup }
 import ./grid { Cell }
+import ./links
+import ./saving
 
-pub var current: Game? = none
+pub var current: Game? = if links.challenge is none { saving.resume() } else { none }
 pub var held: Piece? = none
 
 // The cutout that's left in the last pack can't be picked.
@@ -14,11 +16,14 @@ pub live on_offer: List<Cutout> = if @current is some(playing) and not playing.d
 }
 
 pub fn start(setup: Setup) {
-  @current = Game(setup)
+  fresh = Game(setup)
+  saving.save(fresh)
+  @current = fresh
   @held = none
 }
 
 pub fn leave() {
+  saving.forget_game()
   @current = none
   @held = none
 }
@@ -50,7 +55,8 @@ pub fn flip() {
 
 pub fn pin() {
   piece = @held.take() else return
-  if edit @current is some(playing) {
-    playing.play(piece) catch _ { panic("the held cutout isn't on offer") }
-  }
+  var playing = @current else return
+  playing.play(piece) catch _ { panic("the held cutout isn't on offer") }
+  saving.save(playing)
+  @current = playing
 }

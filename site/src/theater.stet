@@ -26,8 +26,7 @@ pub view Theater(shown: Game, step: Step, is_curtain_call: Bool = false, childre
   live phase = @time - F64(@last_step)
 
   // The new pieces flash as they're pinned, and then the moon moves.
-  live pinned = if @last_step < step { @last_step + 1 } else { @next_step }
-  live flash = if @last_step < step { 1.0 - playback.ease(@phase, 0.0, 0.5) } else { 0.0 }
+  live flash = playback.ease(F64(step) - @time, 0.5, 1.0)
   live last_light = Lighting(shown.course, @last_step)
   live next_light = Lighting(shown.course, @next_step)
   live light = @last_light.toward(@next_light, playback.ease(@phase, 0.15, 1.0))
@@ -39,7 +38,7 @@ pub view Theater(shown: Game, step: Step, is_curtain_call: Bool = false, childre
       who,
       request: shown.setup.request,
       lighting: @light,
-      pieces: shown.draft.pieces.of(who)[..@pinned],
+      pieces: shown.draft.pieces.of(who)[..step],
       flash: @flash,
       held: if who == :you { session.held } else { none },
     }
