@@ -4,6 +4,7 @@ import ./game { Game, Setup }
 import ./grid { Cell }
 import ./links
 import ./saving
+import ./sound
 
 pub var current: Game? = if links.challenge is none { saving.resume() } else { none }
 pub var held: Piece? = none
@@ -58,5 +59,6 @@ pub fn pin() {
   var playing = @current else return
   playing.play(piece) catch _ { panic("the held cutout isn't on offer") }
   saving.save(playing)
+  sound.mark_round(playing)
   @current = playing
 }

@@ -3,6 +3,7 @@ import icons { Icon }
 import widgets/dialog
 import ./help { Help }
 import ./session
+import ./sound
 
 fn give_up() {
   if await dialog.confirm(
@@ -17,6 +18,7 @@ fn give_up() {
 
 pub view Toolbar() {
   var shows_help = false
+  live sound_label = if sound.is_on { "Mute" } else { "Unmute" }
 
   <header>
     <p class="hint">
@@ -38,6 +40,14 @@ pub view Toolbar() {
       on.click={@shows_help = true}
     >
       <Icon name={icons.circle_question_mark}/>
+    </button>
+    <button
+      class="ghost icon"
+      aria-label={@sound_label}
+      data-tip={@sound_label}
+      on.click={sound.toggle()}
+    >
+      <Icon name={if sound.is_on { icons.volume_2 } else { icons.volume_x }}/>
     </button>
     if not session.on_offer.is_empty() {
       <button

@@ -26,3 +26,11 @@ test "leaving asks first, and the next game starts with an empty hand" {
   tab.click("Begin the eclipse")
   expect round(tab) == "Round 1 of 8" and tab.is_disabled("Pin")
 }
+
+test "muting is remembered" {
+  tab = open_game()
+  tab.click("Mute")
+  tab.reload()
+  tab.click("Unmute")
+  expect tab.is_visible("Mute")
+}
