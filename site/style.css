@@ -91,6 +91,20 @@ button.paper[aria-pressed="true"] {
 
 .thumbnail { width: 100%; aspect-ratio: 1; }
 
+/* In a tall window, the panel goes under the sky. */
+@media (max-aspect-ratio: 1 / 1) {
+  main { grid-template: minmax(min(92vw, 55dvh), 1fr) auto / minmax(0, 1fr); height: auto; min-height: 100dvh; }
+
+  .panel {
+    gap: 0.5rem;
+    padding: 0.6rem max(0.8rem, 50vw - 19rem);
+    border-top: 1px solid var(--edge);
+    border-left: none;
+    overflow: visible;
+    font-size: 0.875rem;
+  }
+}
+
 @media (prefers-reduced-motion: reduce) {
   * { animation: none !important; transition: none !important; }
 }

@@ -25,3 +25,15 @@ test "a broken challenge is ignored" {
   expect tab.texts(css(".menu [aria-pressed=true]")) == ["Hare", "Novices"]
   expect tab.count(css(".challenge")) == 0
 }
+
+test "on a phone, a game can be begun and played without scrolling" {
+  tab = open_tab("/")
+  (width, height) = each((360, 640), (844, 390))
+  tab.resize(width, height)
+  begin = tab.bounding_box("Begin the eclipse")
+  expect begin.y + begin.height <= F64(height)
+  tab.click("Begin the eclipse")
+  pin = tab.bounding_box("Pin")
+  expect tab.bounding_box(css("#sun")).y >= 0.0 and pin.y + pin.height <= F64(height)
+  expect not tab.overflows_horizontally(css("html"))
+}

@@ -8,3 +8,10 @@ h1 small { color: var(--paper); font-size: 0.5em; font-style: italic; white-spac
 p.challenge { color: var(--gold); }
 .cards { row-gap: 0.25rem; }
 .stars { color: var(--gold); letter-spacing: 0.15em; text-align: center; }
+
+@media (max-aspect-ratio: 1 / 1), (max-height: 32rem) {
+  h1 { font-size: 2rem; }
+  .primary { position: sticky; bottom: 0.5rem; }
+  h1 br { display: none; }
+  .paper :global(.thumbnail) { max-width: 3.5rem; }
+}

@@ -31,3 +31,16 @@ h1 small { color: var(--paper); font-size: 0.55em; font-style: italic; }
 @media (hover: none) {
   .key { display: none; }
 }
+
+@media (max-aspect-ratio: 1 / 1), (max-height: 32rem) {
+  .play { --card-height: clamp(3.4rem, 7.5dvh, 6rem); gap: 0.35rem; padding-block: 0.5rem; }
+  .round { display: flex; align-items: center; gap: 0.8rem; }
+  h1 { font-size: 1.4rem; white-space: nowrap; }
+  .news, .forecast { min-height: 2lh; font-size: 0.72rem; line-height: 1.3; }
+  .cards { grid-template: repeat(2, var(--card-height)) / repeat(5, minmax(0, 1fr)); gap: 0.35rem; }
+  .cards .paper { padding: 0.2rem; font-size: 0.75rem; }
+  .paper :global(.thumbnail) { max-width: calc(var(--card-height) - 1.4rem); }
+  .prospect { height: 1.8rem; }
+  .prospect .gain { flex: auto; }
+  .gain b { display: inline; font-size: 1.25rem; }
+}

@@ -10,3 +10,7 @@ li b { min-width: 3rem; color: var(--paper); font: 700 1.6rem var(--serif); text
 @keyframes reveal {
   from { opacity: 0.1; }
 }
+
+@media (max-aspect-ratio: 1 / 1), (max-height: 32rem) {
+  h1 { font-size: 1.6rem; }
+}

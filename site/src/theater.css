@@ -106,3 +106,18 @@
 @keyframes pass {
   from { translate: 36cqw; opacity: 0.3; }
 }
+
+/* In a small sky, your sun takes most of the room, and the rivals tuck in under its curve. */
+@container (max-width: 36rem) {
+  .theater {
+    --ground: 3.75rem;
+    --tallest-sun: calc((100cqh - var(--ground) - 2.6rem) / 1.2);
+    --sun: min(79cqw, var(--tallest-sun));
+  }
+
+  .booth { width: calc(var(--sun) * 0.24); }
+  .theater:not(.curtain-call) .you { margin-inline: -11cqw; }
+  .pack { display: none; }
+  .plaque h2 { font-size: 0.9rem; line-height: 1.1; }
+  .plaque p { font-size: 0.7rem; line-height: 1.15; }
+}
