@@ -37,3 +37,11 @@ test "on a phone, a game can be begun and played without scrolling" {
   expect tab.bounding_box(css("#sun")).y >= 0.0 and pin.y + pin.height <= F64(height)
   expect not tab.overflows_horizontally(css("html"))
 }
+
+test "random steps don't break the page" {
+  set_time_limit(3m)
+  tab = open_tab("/")
+  tab.set_frame_rate(1)
+  tab.click("Begin the eclipse")
+  tab.run_random_steps(60)
+}

@@ -9,6 +9,13 @@ import ./words
 pub view Results(finished: Game, edit replay_step: Step) {
   live yours = finished.tally(:you, rounds)
   live swallowed = finished.swallowed(:you)
+  var is_settled = false
+
+  // Play again appears about where Pin was, and a double press mustn't dismiss the verdict.
+  task settle {
+    await sleep(1s)
+    @is_settled = true
+  }
 
   <section class="panel results" aria-label="Results">
     <div>
@@ -35,7 +42,9 @@ pub view Results(finished: Game, edit replay_step: Step) {
       />
       <small>{words.moment(@replay_step)}</small>
     </label>
-    <button class="primary" on.click={session.leave()}>"Play again"</button>
+    <button class="primary" disabled={not @is_settled} on.click={session.leave()}>
+      "Play again"
+    </button>
     <button on.click={await links.share(finished.setup)}>
       <Icon name={icons.link}/>"Challenge a friend to this deal"
     </button>

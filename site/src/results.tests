@@ -31,6 +31,8 @@ test "a careless game is lost, and a friend can be dealt the same one" {
   set_time_limit(2m)
   tab = open_game()
   play_to_lose(tab)
+  expect tab.is_disabled("Play again")
+  wait(1s)
   expect tab.has_text(css("h1"), "cast the finest hare.") and tab.count(css(".you.winner")) == 0
   tab.click("Challenge a friend to this deal")
   expect (tab.copied() else "").ends_with("/?deal=3&request=hare&rivals=novices")

@@ -80,3 +80,10 @@ pub fn play_to_lose(tab: BrowserTab) {
     tab.click("Pin")
   }
 }
+
+// Whether a bare cell of your sun is darker in the middle than sunlight is.
+pub fn has_dot(tab: BrowserTab, x: Int, y: Int) -> Bool {
+  canvas = css(".you .shadows")
+  cell = tab.bounding_box(canvas).width / 39.0
+  tab.color_at(canvas, (F64(x) + 7.5) * cell, (F64(y) + 7.5) * cell).r < 220
+}

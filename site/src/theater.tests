@@ -40,3 +40,8 @@ test "the menu rehearses a game, and starts over for another request" {
   tab.click("Ship")
   expect tab.count(role(:img, "A ship on the sun, with 0 cutouts pinned")) == 3
 }
+
+test "a doomed cell has a dot, and a safe one has none" {
+  tab = open_game()
+  expect steps.has_dot(tab, 7, 8) and not steps.has_dot(tab, 21, 15)
+}
