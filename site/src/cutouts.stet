@@ -77,6 +77,7 @@ pub fn Piece.cells(self) -> List<Cell> {
   outline = outlines[Int(@cutout)]
   var covered = List<Cell>()
   for offset in outline {
+    // Different offsets land on different cells, so none that's still to come can repeat one.
     invariant grid.are_distinct(covered)
     invariant every later: Offset {
       if _rest.has(later) and @cell_under(later) is some(cell) { not covered.has(cell) }

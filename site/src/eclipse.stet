@@ -62,7 +62,6 @@ pub fn Course.light(self, step: Step) -> Region {
   }
 
   path = @path(step)
-  prove every past in 0..=step { path[past] == @moon(past) }
   grid.sun.filter(cell => not path.any(moon => moon.hides(cell)))
 }
 

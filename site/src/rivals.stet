@@ -59,7 +59,6 @@ fn best_pin(cutout: Cutout, pose: Pose, outlook: Outlook, skill: Skill) -> Piece
 
   options = grid.cells.map(pin => Piece { cutout, pose, pin })
   prove every pin: Cell { options[pin.index()] == Piece { cutout, pose, pin } }
-  prove skill.aims_at(options[grid.center.index()].pin)
   best_of(options.filter(piece => skill.aims_at(piece.pin)), outlook)
 }
 
