@@ -59,7 +59,13 @@ main {
   text-transform: uppercase;
 }
 
-button.primary { min-height: 2.75rem; background: var(--gold); color: var(--ink); font-weight: 700; }
+button.primary {
+  min-height: 2.75rem;
+  background: var(--gold);
+  color: var(--ink);
+  font-weight: 700;
+}
+
 .panel > button.primary { width: 100%; }
 
 /* Requests and cutouts are both shown on cards of paper. */
@@ -81,7 +87,9 @@ button.paper {
   user-select: none;
 }
 
-button.paper:hover { box-shadow: inset 0 0 0 3px #fff8e0, inset 0 0 0 4px #a67c4a, 0 0 12px #ffc86170; }
+button.paper:hover {
+  box-shadow: inset 0 0 0 3px #fff8e0, inset 0 0 0 4px #a67c4a, 0 0 12px #ffc86170;
+}
 
 button.paper[aria-pressed="true"] {
   background: radial-gradient(circle at 50% 40%, #fff6cf, #f7a440);

@@ -2,7 +2,6 @@
 import widgets/dialog
 import widgets/toasts
 import widgets/tooltips
-import ./toolbar { Toolbar }
 import ./aiming { AimingPad }
 import ./eclipse { Step, rounds }
 import ./game { Game }
@@ -12,6 +11,7 @@ import ./play { Play }
 import ./results { Results }
 import ./session
 import ./theater { Theater }
+import ./toolbar { Toolbar }
 
 view Page() {
   <main class="dark" on.pointerup={aiming.end_press()} on.keydown={keys.press(event)}>

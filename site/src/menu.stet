@@ -5,10 +5,10 @@ import ./game { Setup }
 import ./links
 import ./requests { Request }
 import ./rivals { Skill }
+import ./saving
 import ./session
 import ./theater { Theater }
 import ./thumbnail { Thumbnail }
-import ./saving
 
 // This deal's moon leaves plenty of each silhouette in the light.
 const rehearsed_deal = 3

@@ -9,7 +9,14 @@ h1 small { color: var(--paper); font-size: 0.55em; font-style: italic; }
 .paper { align-content: center; }
 .paper :global(.thumbnail) { max-width: calc(var(--card-height) - 1.9rem); }
 
-.prospect { display: flex; align-items: center; justify-content: space-evenly; height: 3.2rem; text-align: center; }
+.prospect {
+  display: flex;
+  align-items: center;
+  justify-content: space-evenly;
+  height: 3.2rem;
+  text-align: center;
+}
+
 .prospect p { margin: 0; color: var(--paper); }
 .prospect .gain { flex: 1; color: var(--lilac); font-size: 0.8rem; }
 .gain b { display: block; font: 700 1.8rem/1.1 var(--serif); }
@@ -19,7 +26,15 @@ h1 small { color: var(--paper); font-size: 0.55em; font-style: italic; }
 .tools { display: grid; grid-template-columns: repeat(3, 1fr); gap: 0.6rem; }
 .tools button { min-height: 2.75rem; touch-action: manipulation; }
 
-.forecast { display: grid; grid-template-columns: auto 1fr; gap: 0.6rem; min-height: 3lh; margin: 0; font-size: 0.8rem; }
+.forecast {
+  display: grid;
+  grid-template-columns: auto 1fr;
+  gap: 0.6rem;
+  min-height: 3lh;
+  margin: 0;
+  font-size: 0.8rem;
+}
+
 .forecast :global(svg) { margin-top: 0.2em; }
 
 @keyframes arrive {

@@ -8,8 +8,8 @@ import ./landscape
 import ./lighting { Lighting }
 import ./paint
 import ./playback
-import ./session
 import ./scoring { Tally }
+import ./session
 import ./stage_picture { Scene }
 import ./words
 

@@ -1,7 +1,7 @@
 // How the page words its numbers and its news.
-import ./requests { Request }
 import ./draft { Draft, Puppeteer }
 import ./eclipse { Step, early_veer_step, late_veer_step, rounds }
+import ./requests { Request }
 
 pub fn number(n: Int) -> Text {
   if n < 0 { "−{-n}" } else { "{n}" }
