@@ -21,6 +21,11 @@ pub Setup is Json
 pub type Game { pub readonly setup: Setup, pub readonly course: Course, pub readonly draft: Draft }
 
 pub fn Game.new(setup: Setup) -> Game {
+  claim result.setup == setup and result.draft.step == 0
+
+  // No pack is dealt the same cutout twice.
+  claim every who: Puppeteer { are_different(result.draft.packs.of(who)) }
+
   var dice = random.new(setup.deal)
   packs = Trio {
     you: deal_pack(edit dice),
@@ -31,13 +36,41 @@ pub fn Game.new(setup: Setup) -> Game {
   Game { setup, course: eclipse.courses[dice.below(eclipse.courses.size)], draft: Draft(packs) }
 }
 
-fn deal_pack(edit dice: random.Rng) -> List<Cutout> { dice.sample(Cutout.all, draft.pack_size) }
+spec fn are_different(pack: [Cutout]) -> Bool {
+  every later in 0..pack.size {
+    every earlier in 0..later { pack[earlier] != pack[later] }
+  }
+}
+
+fn deal_pack(edit dice: random.Rng) -> List<Cutout> {
+  claim are_different(result)
+
+  dice.sample(Cutout.all, draft.pack_size)
+}
 
 // Plays a round, in which you pin this piece.
 pub fn Game.play(edit self, piece: Piece) {
   claim succeeds == (old @draft.step < rounds and (old @draft).packs.you.has(piece.cutout))
   claim if fails { identical(self, old self) }
+  claim @setup == old @setup and @course == old @course
+  claim if succeeds { @draft.step == old @draft.step + 1 }
   claim if succeeds { @draft.pieces.you == (old @draft).pieces.you + [piece] }
+
+  // Everyone's earlier pieces stay where they were.
+  claim every who: Puppeteer {
+    @draft.pieces.of(who)[..old @draft.step] == (old @draft).pieces.of(who)
+  }
+
+  // The next puppeteer gets all of a pack but the cutout that its holder has just pinned.
+  claim if succeeds {
+    every who: Puppeteer {
+      is_permutation(
+        @draft.packs.of(draft.passes_to(who)) + [@draft.pieces.of(who)[old @draft.step].cutout],
+        (old @draft).packs.of(who),
+      )
+    }
+  }
+
   claim if succeeds {
     every who: Puppeteer {
       who == :you

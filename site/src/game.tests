@@ -70,3 +70,15 @@ test "puppeteers who tie all lead" {
   game = Game(Setup { deal: 1, request: :hare, skill: :masters })
   expect game.leaders() == Puppeteer.all
 }
+
+test "a cutout from another pack is refused, and so is a ninth round" {
+  setup = Setup { deal: 3, request: :hare, skill: :novices }
+  var game = Game(setup)
+  expect game.draft.packs.moth.has(:reed)
+  expect game.play(Piece { cutout: :reed }) fails Refusal.not_in_pack
+  expect game == Game(setup)
+
+  game = rehearsal(setup)
+  expect game.play(Piece { cutout: game.draft.packs.you[0] }) fails Refusal.over
+  expect game == rehearsal(setup)
+}
