@@ -107,6 +107,14 @@ fn Game.shadow(self, who: Puppeteer, step: Step) -> Region {
 
 // How a puppeteer stood at a step that has been played.
 pub fn Game.tally(self, who: Puppeteer, step: Step) -> Tally {
+  require step <= @draft.step
+  spec pieces = @draft.pieces.of(who)[..step]
+  spec request = @setup.request.silhouette()
+  spec light = @course.light(step)
+  claim result.matched == scoring.matches(pieces, request, light)
+  claim result.spilled == scoring.spills(pieces, request, light)
+
+  proof scoring.tally_counts_pieces(pieces, request, light)
   scoring.tally(@shadow(who, step), @setup.request.silhouette(), @course.light(step))
 }
 
@@ -116,13 +124,23 @@ pub fn Game.swallowed(self, who: Puppeteer) -> Tally {
   scoring.tally(@shadow(who, @draft.step), @setup.request.silhouette(), darkness)
 }
 
-pub fn Game.score(self, who: Puppeteer) -> Int { @tally(who, @draft.step).score() }
+pub fn Game.score(self, who: Puppeteer) -> Int {
+  claim result == scoring.points(
+    @draft.pieces.of(who),
+    @setup.request.silhouette(),
+    @course.light(@draft.step),
+  )
+
+  @tally(who, @draft.step).score()
+}
 
 // Puppeteers who tie share the lead.
 pub fn Game.leaders(self) -> List<Puppeteer> {
   claim every who: Puppeteer {
     result.has(who) == every other: Puppeteer { @score(other) <= @score(who) }
   }
+
+  claim not result.is_empty()
 
   Puppeteer.all.filter(who => Puppeteer.all.all(other => @score(other) <= @score(who)))
 }

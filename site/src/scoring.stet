@@ -3,10 +3,25 @@
 import ./cutouts { Piece }
 import ./grid { Cell, Region }
 
+pub spec fn covers(pieces: [Piece], cell: Cell) -> Bool {
+  any piece in pieces { piece.cells().has(cell) }
+}
+
+// The score as the rules give it, straight from the pieces, with no shadow or tally in between.
+pub spec fn points(pieces: [Piece], request: Region, light: Region) -> Int {
+  matches(pieces, request, light) - spills(pieces, request, light)
+}
+
+pub spec fn matches(pieces: [Piece], request: Region, light: Region) -> Int {
+  light.keys().count(cell => covers(pieces, cell) and request.has(cell))
+}
+
+pub spec fn spills(pieces: [Piece], request: Region, light: Region) -> Int {
+  light.keys().count(cell => covers(pieces, cell) and not request.has(cell))
+}
+
 pub fn shadow_of(pieces: [Piece]) -> Region {
-  claim every cell: Cell {
-    result.has(cell) == any piece in pieces { piece.cells().has(cell) }
-  }
+  claim every cell: Cell { result.has(cell) == covers(pieces, cell) }
 
   var shadow = Set<Cell>()
   for piece in pieces { shadow.extend(piece.cells()) }
@@ -36,6 +51,12 @@ pub fn tally(shadow: Region, request: Region, light: Region) -> Tally {
   }
 }
 
+pub proof fn tally_counts_pieces(pieces: [Piece], request: Region, light: Region) {
+  spec found = tally(shadow_of(pieces), request, light)
+  claim found.matched == matches(pieces, request, light)
+  claim found.spilled == spills(pieces, request, light)
+}
+
 // Paper that lies over other paper, or in the dark, makes no difference. If two heaps of pieces
 // cover the same lit cells, they get the same tally, however many layers each has.
 pub proof fn layers_never_count(
@@ -44,10 +65,6 @@ pub proof fn layers_never_count(
   request: Region,
   light: Region,
 ) {
-  require every cell in light {
-    (any piece in some_pieces { piece.cells().has(cell) })
-      == any piece in others { piece.cells().has(cell) }
-  }
-
+  require every cell in light { covers(some_pieces, cell) == covers(others, cell) }
   claim tally(shadow_of(some_pieces), request, light) == tally(shadow_of(others), request, light)
 }
