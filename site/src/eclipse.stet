@@ -67,19 +67,47 @@ pub fn Course.light(self, step: Step) -> Region {
 
 // Everywhere that the moon has been seen so far.
 fn Course.path(self, step: Step) -> List<Moon> {
+  claim result.size == step + 1 and every past in 0..=step { result[past] == @moon(past) }
+
   List.filled_by(step + 1, earlier => @moon(earlier))
 }
 
 // The courses that fit what's been seen so far. They're equally likely.
 pub fn Course.forecast(self, step: Step) -> List<Course> {
   claim result.has(self)
+  claim every other: Course { result.has(other) == look_alike(self, other, step) }
+  claim every other: Course { result.count(course => course == other) <= 1 }
+
+  prove every other: Course { courses.count(course => course == other) == 1 } by {
+    is_listed_once(other)
+  }
+
+  prove every other: Course {
+    (other.path(step) == @path(step)) == look_alike(self, other, step)
+  } by {
+    paths_tell(self, other, step)
+  }
 
   seen = @path(step)
   courses.filter(course => course.path(step) == seen)
 }
 
+spec fn look_alike(course: Course, other: Course, step: Step) -> Bool {
+  opaque
+  every past in 0..=step { course.moon(past) == other.moon(past) }
+}
+
+proof fn is_listed_once(course: Course) { claim courses.count(listed => listed == course) == 1 }
+
+proof fn paths_tell(course: Course, other: Course, step: Step) {
+  claim (other.path(step) == course.path(step)) == look_alike(course, other, step)
+}
+
 // The light that might be left at the end, as far as anyone could tell at this step.
 pub fn Course.endings(self, step: Step) -> List<Region> {
+  claim result.size == @forecast(step).size
+  claim every i, course in @forecast(step) { identical(result[i], course.light(rounds)) }
+
   @forecast(step).map(course => course.light(rounds))
 }
 
@@ -89,6 +117,6 @@ pub proof fn darkness_never_lifts(course: Course, earlier: Step, later: Step, ce
 }
 
 pub proof fn forecast_gives_nothing_away(course: Course, other: Course, step: Step) {
-  require every earlier in 0..=step { course.moon(earlier) == other.moon(earlier) }
+  require look_alike(course, other, step)
   claim course.forecast(step) == other.forecast(step)
 }

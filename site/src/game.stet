@@ -4,7 +4,7 @@ import random
 import ./cutouts { Cutout, Piece }
 import ./draft { Draft, Puppeteer, Refusal, Trio }
 import ./eclipse { Course, Step, rounds }
-import ./grid { Region }
+import ./grid { Cell, Region }
 import ./outlook { Outlook }
 import ./requests { Request }
 import ./rivals { Skill }
@@ -92,7 +92,15 @@ pub fn Game.pick_for(self, who: Puppeteer) -> Piece {
   rivals.choose(@draft.packs.of(who), @outlook(who), @setup.skill)
 }
 
+// An outlook has that puppeteer's own shadow, this game's request and the light at the end.
 pub fn Game.outlook(self, who: Puppeteer) -> Outlook {
+  claim every cell: Cell {
+    result.shadow.has(cell) == scoring.covers(@draft.pieces.of(who), cell)
+  }
+
+  claim identical(result.request, @setup.request.silhouette())
+  claim identical(result.endings, @course.endings(@draft.step))
+
   Outlook(@shadow(who, @draft.step), @setup.request.silhouette(), @course.endings(@draft.step))
 }
 
@@ -114,7 +122,7 @@ pub fn Game.tally(self, who: Puppeteer, step: Step) -> Tally {
   claim result.matched == scoring.matches(pieces, request, light)
   claim result.spilled == scoring.spills(pieces, request, light)
 
-  proof scoring.tally_counts_pieces(pieces, request, light)
+  proof scoring.tally_counts_pieces(pieces, @shadow(who, step), request, light)
   scoring.tally(@shadow(who, step), @setup.request.silhouette(), @course.light(step))
 }
 

@@ -44,20 +44,34 @@ pub proof fn gain_is_the_improvement(outlook: Outlook, piece: Piece, after: Regi
 
   claim outlook.gain(piece) == outlook.endings.sum(light => improvement(outlook, after, light))
 
-  paper = piece.cells()
+  gain_adds_up(outlook, piece)
   prove every light in outlook.endings {
-    improvement(outlook, after, light) == paper.sum(cell => points_for(outlook, cell, light))
-  } by {
-    improves_cell_by_cell(outlook, paper, after, light)
+    improvement(outlook, after, light) == earned(outlook, piece.cells(), light)
+  }
+}
+
+// If these pieces cast the outlook's shadow, a gain is what one more would add to their points.
+pub proof fn gain_is_in_points(outlook: Outlook, pieces: [Piece], piece: Piece) {
+  require every cell: Cell { outlook.shadow.has(cell) == scoring.covers(pieces, cell) }
+  claim outlook.gain(piece)
+    == total_points(pieces + [piece], outlook.request, outlook.endings)
+      - total_points(pieces, outlook.request, outlook.endings)
+
+  gain_adds_up(outlook, piece)
+  prove every cell: Cell {
+    scoring.covers(pieces + [piece], cell)
+      == (scoring.covers(pieces, cell) or piece.cells().has(cell))
   }
 
-  sum_by_rows_or_columns(
-    paper,
-    outlook.endings,
-    (cell, light) => points_for(outlook, cell, light),
-    cell => outlook.worths[cell.index()],
-    light => improvement(outlook, after, light),
-  )
+  prove every light in outlook.endings {
+    scoring.points(pieces + [piece], outlook.request, light)
+        - scoring.points(pieces, outlook.request, light)
+      == earned(outlook, piece.cells(), light)
+  }
+}
+
+pub spec fn total_points(pieces: [Piece], request: Region, endings: [Region]) -> Int {
+  endings.sum(light => scoring.points(pieces, request, light))
 }
 
 spec fn improvement(outlook: Outlook, after: Region, light: Region) -> Int {
@@ -70,13 +84,32 @@ spec fn points_for(outlook: Outlook, cell: Cell, light: Region) -> Int {
   if outlook.request.has(cell) { 1 } else { -1 }
 }
 
-proof fn improves_cell_by_cell(outlook: Outlook, paper: [Cell], after: Region, light: Region) {
-  require every cell: Cell {
-    after.has(cell) == (outlook.shadow.has(cell) or paper.has(cell))
+spec fn earned(outlook: Outlook, paper: [Cell], light: Region) -> Int {
+  light.keys().sum(lit => if paper.has(lit) { points_for(outlook, lit, light) } else { 0 })
+}
+
+proof fn gain_adds_up(outlook: Outlook, piece: Piece) {
+  claim outlook.gain(piece) == outlook.endings.sum(light => earned(outlook, piece.cells(), light))
+
+  paper = piece.cells()
+  prove every light in outlook.endings {
+    earned(outlook, paper, light) == paper.sum(cell => points_for(outlook, cell, light))
+  } by {
+    earns_cell_by_cell(outlook, paper, light)
   }
 
+  sum_by_rows_or_columns(
+    paper,
+    outlook.endings,
+    (cell, light) => points_for(outlook, cell, light),
+    cell => outlook.worths[cell.index()],
+    light => earned(outlook, paper, light),
+  )
+}
+
+proof fn earns_cell_by_cell(outlook: Outlook, paper: [Cell], light: Region) {
   require grid.are_distinct(paper)
-  claim improvement(outlook, after, light) == paper.sum(cell => points_for(outlook, cell, light))
+  claim earned(outlook, paper, light) == paper.sum(cell => points_for(outlook, cell, light))
 
   // A score adds up over the light, and a gain over the paper. Both reach the cells that they
   // share.

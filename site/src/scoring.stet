@@ -51,8 +51,10 @@ pub fn tally(shadow: Region, request: Region, light: Region) -> Tally {
   }
 }
 
-pub proof fn tally_counts_pieces(pieces: [Piece], request: Region, light: Region) {
-  spec found = tally(shadow_of(pieces), request, light)
+pub proof fn tally_counts_pieces(pieces: [Piece], shadow: Region, request: Region, light: Region) {
+  require every cell: Cell { shadow.has(cell) == covers(pieces, cell) }
+
+  spec found = tally(shadow, request, light)
   claim found.matched == matches(pieces, request, light)
   claim found.spilled == spills(pieces, request, light)
 }
