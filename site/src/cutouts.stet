@@ -73,6 +73,8 @@ pub Piece is Json
 
 pub fn Piece.cells(self) -> List<Cell> {
   claim grid.are_distinct(result)
+  claim result.size <= grid.cells.size
+  claim never panics
 
   outline = outlines[Int(@cutout)]
   var covered = List<Cell>()

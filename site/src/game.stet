@@ -83,13 +83,39 @@ pub fn Game.play(edit self, piece: Piece) {
     }
   }
 
+  claim if succeeds {
+    every who: Puppeteer {
+      who == :you or (old self).ends_best(who, @draft.pieces.of(who)[old @draft.step])
+    }
+  }
+
   if @draft.is_over() { fail Refusal.over }
   picks = Trio { you: piece, vesper: @pick_for(:vesper), moth: @pick_for(:moth) }
   @draft.play(picks)
 }
 
+// The rivals' rule in terms of the game alone, with no outlook in between.
+spec fn Game.ends_best(self, who: Puppeteer, pick: Piece) -> Bool {
+  opaque
+
+  rivals.ends_best(
+    pick,
+    @draft.packs.of(who),
+    @draft.pieces.of(who),
+    @setup.request.silhouette(),
+    @course.endings(@draft.step),
+    @setup.skill,
+  )
+}
+
 pub fn Game.pick_for(self, who: Puppeteer) -> Piece {
-  rivals.choose(@draft.packs.of(who), @outlook(who), @setup.skill)
+  claim @ends_best(who, result)
+
+  pack = @draft.packs.of(who)
+  outlook = @outlook(who)
+  pick = rivals.choose(pack, outlook, @setup.skill)
+  proof rivals.best_gain_ends_best(pick, pack, @draft.pieces.of(who), outlook, @setup.skill)
+  pick
 }
 
 // An outlook has that puppeteer's own shadow, this game's request and the light at the end.

@@ -34,7 +34,12 @@ fn worth(cell: Cell, shadow: Region, request: Region, endings: [Region]) -> Int 
 
 // What a piece would add, summed over the endings. That keeps it a whole number, and since the
 // endings are equally likely, it ranks pieces just as the average does.
-pub fn Outlook.gain(self, piece: Piece) -> Int { piece.cells().sum(cell => @worths[cell.index()]) }
+pub fn Outlook.gain(self, piece: Piece) -> Int {
+  claim never panics
+
+  prove every cell: Cell { -@endings.size <= @worths[cell.index()] <= @endings.size }
+  piece.cells().sum(cell => @worths[cell.index()])
+}
 
 // The gain is worked out a cell at a time, yet it's exactly how the real final scores would change.
 pub proof fn gain_is_the_improvement(outlook: Outlook, piece: Piece, after: Region) {

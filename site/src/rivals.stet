@@ -1,8 +1,9 @@
 // How a rival picks. They see their own pack and outlook, and never the moon's true course.
 import json { Json }
 import ./cutouts { Cutout, Piece, Pose }
-import ./grid { Cell }
-import ./outlook { Outlook }
+import ./grid { Cell, Region }
+import ./outlook { Outlook, gain_is_in_points, total_points }
+import ./scoring
 
 pub table Skill | title: Str    | habit: Str {
   novices       | "Novices"     | "They aim roughly, and never turn a cutout."
@@ -12,8 +13,14 @@ pub table Skill | title: Str    | habit: Str {
 
 pub Skill is Json
 
-fn Skill.tries(self, piece: Piece) -> Bool {
-  (self == :masters or piece.pose == Pose {}) and @aims_at(piece.pin)
+// The pieces that each skill has to weigh. This shares no helper with the search that it judges.
+spec fn Skill.tries(self, piece: Piece) -> Bool {
+  is_upright = piece.pose.turns == 0 and not piece.pose.is_flipped
+  match self {
+    :novices => is_upright and piece.pin.x % 4 == 0 and piece.pin.y % 4 == 0
+    :apprentices => is_upright
+    :masters => true
+  }
 }
 
 // A novice's pin only lands on every fourth row and column.
@@ -26,6 +33,47 @@ const poses: List<Pose> = List.filled_by(8, i => Pose { turns: i % 4, is_flipped
 pub spec fn is_best(pick: Piece, pack: [Cutout], outlook: Outlook, skill: Skill) -> Bool {
   pack.has(pick.cutout) and skill.tries(pick) and every other: Piece {
     if pack.has(other.cutout) and skill.tries(other) { outlook.gain(other) <= outlook.gain(pick) }
+  }
+}
+
+// No other piece that they could add to theirs would leave them more points over these endings.
+pub spec fn ends_best(
+  pick: Piece,
+  pack: [Cutout],
+  pieces: [Piece],
+  request: Region,
+  endings: [Region],
+  skill: Skill,
+) -> Bool {
+  opaque
+
+  every other: Piece {
+    if pack.has(other.cutout) and skill.tries(other) {
+      total_points(pieces + [other], request, endings)
+        <= total_points(pieces + [pick], request, endings)
+    }
+  }
+}
+
+pub proof fn best_gain_ends_best(
+  pick: Piece,
+  pack: [Cutout],
+  pieces: [Piece],
+  outlook: Outlook,
+  skill: Skill,
+) {
+  require every cell: Cell { outlook.shadow.has(cell) == scoring.covers(pieces, cell) }
+  require is_best(pick, pack, outlook, skill)
+  claim ends_best(pick, pack, pieces, outlook.request, outlook.endings, skill)
+
+  gain_is_in_points(outlook, pieces, pick)
+  prove every other: Piece {
+    if pack.has(other.cutout) and skill.tries(other) {
+      total_points(pieces + [other], outlook.request, outlook.endings)
+        <= total_points(pieces + [pick], outlook.request, outlook.endings)
+    }
+  } by {
+    gain_is_in_points(outlook, pieces, other)
   }
 }
 
