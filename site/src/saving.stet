@@ -4,27 +4,18 @@ import storage
 import ./cutouts { Piece }
 import ./game { Game, Setup }
 import ./requests { Request }
-import ./rivals { Skill }
+import ./wins
 
 // Only your own moves are saved. They're played again through the rules, so no save can break one.
 data SavedGame { setup: Setup? = none, pieces: List<Piece> = [] }
 SavedGame is Json
 
-data Win { request: Request, skill: Skill }
-Win is Json
-
-data Record { wins: List<Win> = [] }
-Record is Json
-
 live saved_game = storage.slot("game", SavedGame {}, area: :tab)
-live record = storage.slot("record", Record {})
+live record = storage.slot("record", wins.Record {})
 
 pub fn save(playing: Game) {
   @saved_game.set(SavedGame { setup: playing.setup, pieces: playing.draft.pieces.you })
-  if playing.draft.is_over() and playing.leaders().has(:you) {
-    win = Win { request: playing.setup.request, skill: playing.setup.skill }
-    @record.change(it => if not it.wins.has(win) { it.wins.push(win) })
-  }
+  if wins.earned_by(playing) is some(win) { @record.change(it => it.add(win)) }
 }
 
 pub fn forget_game() { @saved_game.set(SavedGame {}) }
@@ -38,8 +29,4 @@ pub fn resume() -> Game? {
   resumed
 }
 
-// A request has a star for each level of skill, up to the highest that you've won against.
-pub fn stars(request: Request) -> Int {
-  @record.value.wins.filter(win => win.request == request).map(win => Int(win.skill) + 1).max()
-    else 0
-}
+pub fn stars(request: Request) -> Int { @record.value.stars(request) }

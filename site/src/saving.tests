@@ -1,5 +1,5 @@
-import test_tabs { css, open_tab }
-import ./steps { open_game, pin, play_to_lose, play_to_win, round }
+import test_tabs { css, open_tab, role }
+import ./steps { open_game, pin, play_to_lose, play_to_win, round, ship_win, teapot_tie }
 
 with test_tabs
 
@@ -49,4 +49,30 @@ test "a loss earns no star" {
   tab = open_game()
   play_to_lose(tab)
   expect open_tab("/").texts(css(".stars")) == ["☆☆☆", "☆☆☆", "☆☆☆"]
+}
+
+test "a win and a shared win, from two tabs, earn stars for their own requests and rivals" {
+  set_time_limit(2m)
+  (first, first_piece) = steps.open_last_round(ship_win)
+  (second, second_piece) = steps.open_last_round(teapot_tie)
+  menu = open_tab("/")
+  expect menu.texts(css(".stars")) == ["☆☆☆", "☆☆☆", "☆☆☆"]
+  steps.pin_piece(first, first_piece)
+  steps.pin_piece(second, second_piece)
+  expect first.is_visible("You cast the finest ship!")
+  expect second.is_visible("You and Moth share the applause.")
+  expect menu.texts(css(".stars")) == ["☆☆☆", "★★☆", "★★★"]
+  expect menu.is_visible(role(:img, "Your hare has yet to win"))
+  expect menu.is_visible(role(:img, "Your ship has won against apprentices"))
+  expect menu.is_visible(role(:img, "Your teapot has won against masters"))
+}
+
+test "an easier win takes no star away, even one that another tab has only just saved" {
+  set_time_limit(2m)
+  (tab, last) = steps.open_last_round(ship_win)
+  earlier = `{"wins":[{"request":"ship","skill":"novices"},{"request":"ship","skill":"masters"}]}`
+  tab.store(:local, "record", earlier, is_heard: false)
+  steps.pin_piece(tab, last)
+  expect tab.is_visible("You cast the finest ship!")
+  expect open_tab("/").texts(css(".stars")) == ["☆☆☆", "★★★", "☆☆☆"]
 }

@@ -1,5 +1,12 @@
 // Steps that the page tests share.
+import json
 import test_tabs { BrowserTab, css, open_tab }
+import ./cutouts { Piece }
+import ./game { Setup }
+
+// If you play these as a rival would, you win the first and share the second with Moth.
+pub const ship_win = Setup { deal: 40, request: :ship, skill: :apprentices }
+pub const teapot_tie = Setup { deal: 999_999, request: :teapot, skill: :masters }
 
 // In deal 3, the moon comes from the north west, and veers left and then right.
 pub fn open_game() -> BrowserTab {
@@ -27,6 +34,35 @@ pub fn pin(tab: BrowserTab, card: Str, x: Int, y: Int) {
   tab.click(card)
   aim(tab, x, y)
   click_here(tab)
+}
+
+pub fn pin_piece(tab: BrowserTab, piece: Piece) {
+  tab.click(piece.cutout.title)
+  if piece.pose.is_flipped { tab.click("Flip") }
+  for _ in 0..piece.pose.turns { tab.click("Turn") }
+  aim(tab, piece.pin.x, piece.pin.y)
+  click_here(tab)
+}
+
+// Opens a game in which you've pinned these already, which is quicker than playing them.
+pub fn open_saved(setup: Setup, pieces: List<Piece>) -> BrowserTab {
+  tab = open_tab("/")
+  tab.set_frame_rate(4)
+  tab.store(:tab, "game", "\{\"setup\":{json.encode(setup)},\"pieces\":{json.encode(pieces)}}")
+  tab.reload()
+  tab
+}
+
+// Opens the last round of a game that you've played as a rival would, with the piece to pin next.
+pub fn open_last_round(setup: Setup) -> (BrowserTab, Piece) {
+  pieces = game.rehearsal(setup).draft.pieces.you
+  (open_saved(setup, pieces[..7]), pieces[7])
+}
+
+pub fn finish(setup: Setup) -> BrowserTab {
+  (tab, last) = open_last_round(setup)
+  pin_piece(tab, last)
+  tab
 }
 
 pub fn round(tab: BrowserTab) -> Text { tab.texts(css("h1")).join("") }
