@@ -1,4 +1,10 @@
 import test_tabs { css, open_tab, role }
+import ./cutouts { Piece }
+import ./draft { Puppeteer }
+import ./game { Setup }
+import ./requests { Request }
+import ./rivals { Skill }
+import ./steps { expect_begun }
 
 with test_tabs
 
@@ -18,9 +24,65 @@ test "a challenge fills in the menu, and lasts for one game" {
   expect tab.address() == "/"
 }
 
+// The next two tests rely on this.
+test "in deal 48, each request and skill gives different scores after one round" {
+  var seen = Set<List<Int>>()
+  for request in Request.all {
+    for skill in Skill.all {
+      var playing = Game(Setup { deal: 48, request, skill })
+      playing.play(Piece { cutout: playing.draft.packs.you[0] })
+      seen.add(Puppeteer.all.map(who => playing.score(who)))
+    }
+  }
+
+  expect seen.size == 9
+}
+
+test "a challenge starts the game that it names" {
+  (address, setup) = each(
+    (
+      "/?deal=48&request=teapot&rivals=novices",
+      Setup { deal: 48, request: :teapot, skill: :novices },
+    ),
+    (
+      "/?deal=48&request=hare&rivals=apprentices",
+      Setup { deal: 48, request: :hare, skill: :apprentices },
+    ),
+    ("/?deal=48&request=ship&rivals=masters", Setup { deal: 48, request: :ship, skill: :masters }),
+  )
+
+  tab = open_tab(address)
+  tab.click("Begin the eclipse")
+  expect_begun(tab, setup)
+}
+
+test "what's chosen in the menu replaces a challenge's request and rivals, but not its deal" {
+  tab = open_tab("/?deal=48&request=ship&rivals=masters")
+  tab.click("Teapot")
+  tab.click("Apprentices")
+  tab.click("Begin the eclipse")
+  expect_begun(tab, Setup { deal: 48, request: :teapot, skill: :apprentices })
+}
+
+test "with no challenge, the game is against the rivals that were chosen" {
+  skill = each(Skill.novices, Skill.apprentices, Skill.masters)
+  tab = open_tab("/")
+  tab.click(skill.title)
+  tab.click("Begin the eclipse")
+
+  // The page names the rivals only at the end, but it saves them from the start.
+  expect (tab.stored(:tab, "game") else "").contains("\"skill\":\"{skill.name}\"")
+}
+
 test "a broken challenge is ignored" {
   tab = open_tab(
-    each("/?deal=0&request=ship&rivals=masters", "/?deal=4&request=cat&rivals=masters")
+    each(
+      "/?deal=0&request=ship&rivals=masters",
+      "/?deal=1000000&request=ship&rivals=masters",
+      "/?deal=4&request=cat&rivals=masters",
+      "/?deal=4&request=ship&rivals=gods",
+      "/?deal=4&request=ship",
+    )
   )
   expect tab.texts(css(".menu [aria-pressed=true]")) == ["Hare", "Novices"]
   expect tab.count(css(".challenge")) == 0

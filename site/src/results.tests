@@ -1,5 +1,5 @@
-import test_tabs { css, wait }
-import ./steps { open_game, plaque, play_to_lose, play_to_win, read_row }
+import test_tabs { css, open_tab, wait }
+import ./steps { open_game, plaque, play_to_lose, play_to_win, read_row, ship_win, teapot_tie }
 
 with test_tabs
 
@@ -42,4 +42,35 @@ test "a careless game is lost, and a friend can be dealt the same one" {
   tab.click("Begin the eclipse")
   play_to_lose(tab)
   expect tab.is_visible("The final shadows") and not tab.has_text(css(".results"), "Deal 3,")
+}
+
+test "the link for a friend names the game that was played, and starts it in their browser" {
+  set_time_limit(2m)
+  (setup, address) = each(
+    (ship_win, "/?deal=40&request=ship&rivals=apprentices"),
+    (teapot_tie, "/?deal=999999&request=teapot&rivals=masters"),
+  )
+
+  tab = steps.finish(setup)
+  tab.click("Challenge a friend to this deal")
+  link = tab.copied() else ""
+  expect link.starts_with("http") and link.ends_with(address)
+
+  friend = open_tab(address, browser: "friend")
+  friend.click("Begin the eclipse")
+  steps.expect_begun(friend, setup)
+}
+
+test "a shared win crowns both winners, and the verdict outlasts a reload" {
+  set_time_limit(2m)
+  tab = steps.finish(teapot_tie)
+  tab.reload()
+  expect tab.texts(css("h1")) == ["You and Moth share the applause."]
+  expect tab.has_text(css(".results"), "Deal 999999, against masters")
+  expect tab.texts(css(".plaque h2")) == ["Vesper 94", "You 96", "Moth 96"]
+  expect tab.texts(css(".winner h2")) == ["You 96", "Moth 96"] and tab.count(css(".crown")) == 2
+
+  // The cutout that's left in your pack can't be picked up.
+  tab.press("1")
+  expect tab.count(css(".hint span")) == 0
 }

@@ -2,7 +2,8 @@
 import json
 import test_tabs { BrowserTab, css, open_tab }
 import ./cutouts { Piece }
-import ./game { Setup }
+import ./draft { Puppeteer }
+import ./game { Game, Setup }
 
 // If you play these as a rival would, you win the first and share the second with Moth.
 pub const ship_win = Setup { deal: 40, request: :ship, skill: :apprentices }
@@ -68,6 +69,27 @@ pub fn finish(setup: Setup) -> BrowserTab {
 pub fn round(tab: BrowserTab) -> Text { tab.texts(css("h1")).join("") }
 
 pub fn plaque(tab: BrowserTab, who: Str) -> Text { tab.texts(css(".{who} .plaque")).join("") }
+
+// Expects the scores that the rules give this game, and your pack if there's a round to play.
+pub fn expect_game(tab: BrowserTab, expected: Game) {
+  for who in Puppeteer.all {
+    expect tab.texts(css(".{who.name} .score")) == ["{expected.score(who)}".replace("-", "−")]
+  }
+
+  if not expected.draft.is_over() {
+    expect tab.texts(css(".name")) == expected.draft.packs.you.map(cutout => "{cutout.title}")
+  }
+}
+
+// Plays the first round, since the rivals' skill shows only in what they pin.
+pub fn expect_begun(tab: BrowserTab, setup: Setup) {
+  var expected = Game(setup)
+  expect_game(tab, expected)
+  piece = Piece { cutout: expected.draft.packs.you[0] }
+  pin_piece(tab, piece)
+  expected.play(piece)
+  expect_game(tab, expected)
+}
 
 // Reads part of a row of a sun from its pixels. "." is sunlight, "o" the bare request, "#" a match,
 // "x" a spill, "+" and "-" the held cutout's gains and losses, and "m" a cell that the moon shows
