@@ -179,6 +179,20 @@ pub fn Game.leaders(self) -> List<Puppeteer> {
   Puppeteer.all.filter(who => Puppeteer.all.all(other => @score(other) <= @score(who)))
 }
 
+// The game in which you've pinned these pieces, or none if the rules refuse one of them.
+pub fn replay(setup: Setup, pieces: [Piece]) -> Game? {
+  claim if result is some(game) { game.setup == setup and game.draft.pieces.you == pieces }
+
+  var game = Game(setup)
+  for round, piece in pieces {
+    invariant game.setup == setup and game.draft.pieces.you == pieces[..round]
+
+    game.play(piece) catch _ { return none }
+  }
+
+  game
+}
+
 // A finished game in which your seat is played as the rivals' are.
 pub fn rehearsal(setup: Setup) -> Game {
   var game = Game(setup)

@@ -1,3 +1,5 @@
+import ./cutouts { Pose }
+
 // Scores a cell at a time, with no sets of shadow and no tallies.
 fn plain_score(pieces: [Piece], request: Request, light: Region) -> Int {
   var score = 0
@@ -81,4 +83,36 @@ test "a cutout from another pack is refused, and so is a ninth round" {
   game = rehearsal(setup)
   expect game.play(Piece { cutout: game.draft.packs.you[0] }) fails Refusal.over
   expect game == rehearsal(setup)
+}
+
+data Move { card: u8, pose: Pose, pin: Cell }
+type Moves = List<Move> where it.size <= rounds
+
+test "any game is restored from its setup and your pieces" (
+  deal: Deal,
+  request: Request,
+  moves: Moves,
+) {
+  setup = Setup { deal, request, skill: :novices }
+  var game = Game(setup)
+  for move in moves {
+    pack = game.draft.packs.you
+    game.play(Piece { cutout: pack[move.card % pack.size], pose: move.pose, pin: move.pin })
+  }
+
+  expect replay(setup, game.draft.pieces.you) == game
+}
+
+test "a finished game is restored against any rivals, but not with a piece too many" {
+  set_time_limit(2m)
+  setup = Setup {
+    deal: 7,
+    request: :ship,
+    skill: each(Skill.novices, Skill.apprentices, Skill.masters),
+  }
+
+  game = rehearsal(setup)
+  pieces = game.draft.pieces.you
+  expect replay(setup, pieces) == game
+  expect replay(setup, pieces + [Piece { cutout: game.draft.packs.you[0] }]) is none
 }

@@ -21,12 +21,7 @@ pub fn save(playing: Game) {
 pub fn forget_game() { @saved_game.set(SavedGame {}) }
 
 pub fn resume() -> Game? {
-  var resumed = Game(try @saved_game.value.setup)
-  for piece in @saved_game.value.pieces {
-    resumed.play(piece) catch _ { return none }
-  }
-
-  resumed
+  game.replay(try @saved_game.value.setup, @saved_game.value.pieces)
 }
 
 pub fn stars(request: Request) -> Int { @record.value.stars(request) }

@@ -18,6 +18,29 @@ test "a reload goes on with the same game, until it's left" {
   expect tab.is_visible("Begin the eclipse")
 }
 
+test "a save in today's format goes on being read" {
+  tab = open_tab("/")
+  setup = `{"deal":3,"request":"hare","skill":"novices"}`
+  fan = `{"cutout":"fan","pose":{"turns":0,"is_flipped":false},"pin":{"x":18,"y":15}}`
+  tab.store(:tab, "game", `{"setup":` + setup + `,"pieces":[` + fan + "]}")
+  tab.reload()
+  expect steps.plaque(tab, "you") == "You 2 16 matched − 14 spilled"
+}
+
+test "a game outlasts a reload before its first pick" {
+  tab = open_game()
+  before = tab.screen()
+  tab.reload()
+  expect tab.screen() == before and round(tab) == "Round 1 of 8"
+}
+
+test "a game can still be played when nothing more can be saved" {
+  tab = open_game()
+  tab.set_storage_full(true)
+  pin(tab, "Fan", 11, 15)
+  expect round(tab) == "Round 2 of 8"
+}
+
 test "a challenge is shown in place of the saved game" {
   tab = open_game()
   tab.visit("/?deal=42&request=ship&rivals=masters")
