@@ -92,8 +92,8 @@ pub fn expect_begun(tab: BrowserTab, setup: Setup) {
 }
 
 // Reads part of a row of a sun from its pixels. "." is sunlight, "o" the bare request, "#" a match,
-// "x" a spill, "+" and "-" the held cutout's gains and losses, and "m" a cell that the moon shows
-// through.
+// "x" a spill, "+" and "-" the held cutout's gains and losses, "~" its paper over a match, and "m"
+// a cell that the moon shows through.
 pub fn read_row(tab: BrowserTab, who: Str, row: Int, from: Int, to: Int) -> Text {
   canvas = css(".{who} .shadows")
   cell = tab.bounding_box(canvas).width / 39.0
@@ -114,6 +114,7 @@ table mark_for(red: Int, green: Int, blue: Int) -> Str {
   125..=155 | 20..=45   | 50..=80   => "x"
   10..=50   | 85..=120  | 70..=110  => "+"
   195..=225 | 40..=75   | 65..=100  => "-"
+  75..=105  | 65..=100  | 105..=135 => "~"
   _         | _         | _         => "?"
 }
 
@@ -144,4 +145,12 @@ pub fn has_dot(tab: BrowserTab, x: Int, y: Int) -> Bool {
   canvas = css(".you .shadows")
   cell = tab.bounding_box(canvas).width / 39.0
   tab.color_at(canvas, (F64(x) + 7.5) * cell, (F64(y) + 7.5) * cell).r < 220
+}
+
+// How wide a bare cell's dot is, in twentieths of the cell.
+pub fn dot_width(tab: BrowserTab, x: Int, y: Int) -> Int {
+  canvas = css(".you .shadows")
+  cell = tab.bounding_box(canvas).width / 39.0
+  places = List.filled_by(17, i => F64(x) + 7.1 + F64(i) / 20.0)
+  places.count(across => tab.color_at(canvas, across * cell, (F64(y) + 7.5) * cell).r < 220)
 }

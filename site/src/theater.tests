@@ -1,5 +1,6 @@
-import test_tabs { open_tab, role, wait }
-import ./steps { open_game, pin, plaque, read_row }
+import test_tabs { BrowserTab, css, open_tab, role, wait }
+import ./grid { Coordinate }
+import ./steps { open_game, pin, plaque, read_row, ship_win, teapot_tie }
 
 with test_tabs
 
@@ -44,4 +45,60 @@ test "the menu rehearses a game, and starts over for another request" {
 test "a doomed cell has a dot, and a safe one has none" {
   tab = open_game()
   expect steps.has_dot(tab, 7, 8) and not steps.has_dot(tab, 21, 15)
+}
+
+test "the likelier the moon is to take a cell, the bigger its dot" {
+  tab = open_game()
+
+  // These cells go dark in none, one, two, three and all four of the endings.
+  cells = [(21, 15), (3, 19), (2, 15), (2, 13), (7, 8)]
+  widths = cells.map(((x, y)) => steps.dot_width(tab, x, y))
+  expect widths[0] == 0 and 0 < widths[1] < widths[2] < widths[3] < widths[4]
+}
+
+test "your pack goes to the left, since that's where Vesper stands" {
+  tab = open_game()
+  (width, height) = each((1280, 800), (360, 640), (844, 390))
+  tab.resize(width, height)
+  expect tab.bounding_box(css(".vesper .plaque")).x < tab.bounding_box(css(".moth .plaque")).x
+}
+
+// A row in the marks of `read_row`, worked out from the pieces and not from any picture's code.
+fn plain_row(played: Game, who: Puppeteer, step: Step, y: Coordinate) -> Text {
+  light = played.course.light(step)
+  grid.cells
+    .filter(cell => cell.y == y)
+    .map(cell => {
+      is_covered = played.draft.pieces.of(who)[..step].any(piece => piece.cells().has(cell))
+      plain_mark(light.has(cell), is_covered, played.setup.request.silhouette().has(cell))
+    })
+    .join("")
+}
+
+table plain_mark(is_lit: Bool, is_covered: Bool, is_requested: Bool) -> Str {
+  false | _     | _     => "m"
+  true  | true  | true  => "#"
+  true  | true  | false => "x"
+  true  | false | true  => "o"
+  true  | false | false => "."
+}
+
+fn expect_suns(tab: BrowserTab, played: Game, step: Step) {
+  for who in Puppeteer.all {
+    for y in 3..grid.side by 6 {
+      expect read_row(tab, who.name, y, 0, 24) == plain_row(played, who, step, y)
+    }
+  }
+}
+
+test "each sun shows the cells that its score counts, at the end and in a replay" {
+  set_time_limit(3m)
+  setup = each(ship_win, teapot_tie)
+  played = game.rehearsal(setup)
+  tab = steps.open_saved(setup, played.draft.pieces.you)
+  steps.expect_game(tab, played)
+  expect_suns(tab, played, rounds)
+  tab.type("Replay the eclipse", "3")
+  wait(2s)
+  expect_suns(tab, played, 3)
 }
