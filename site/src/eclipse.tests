@@ -16,6 +16,16 @@ test "the moon comes in from its own side" {
   expect middle_row == [23, 22, 20, 19, 18, 16, 15, 13, 12]
 }
 
+test "a moon from a quarter turn further round leaves the same light, turned to match" {
+  for course in courses {
+    turned = Course { ..course, from: Bearing.all[(Int(course.from) + 2) % 8] }
+    for step in 0..=rounds {
+      lit = course.light(step).keys()
+      expect turned.light(step) == Set.of(lit.map(cell => Cell { x: 24 - cell.y, y: cell.x }))
+    }
+  }
+}
+
 test "each veer rules out half of the endings" {
   for course in courses {
     expect List.filled_by(rounds + 1, step => course.forecast(step).size)
