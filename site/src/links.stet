@@ -17,6 +17,11 @@ fn read_challenge() -> Setup? {
 }
 
 pub fn share(setup: Setup) {
+  // A test can't make the clipboard refuse, so this is left to a claim.
+  claim after Clipboard.write(refused) returned false {
+    toasts.show("Send your friend this link: {refused}") called
+  }
+
   link = "{window.location.origin}{window.location.pathname}"
     + "?deal={setup.deal}&request={setup.request.name}&rivals={setup.skill.name}"
   if await Clipboard.write(link) {
