@@ -10,8 +10,11 @@ import ./menu { Menu }
 import ./play { Play }
 import ./results { Results }
 import ./session
+import ./sound { BrowserGong, Gong }
 import ./theater { Theater }
 import ./toolbar { Toolbar }
+
+with Gong = BrowserGong {}
 
 view Page() {
   <main class="dark" on.pointerup={aiming.end_press()} on.keydown={keys.press(event)}>

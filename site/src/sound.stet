@@ -24,7 +24,21 @@ pub fn mark_round(playing: Game) {
 }
 
 fn strike(pitch: F64, delay: F64) {
-  if not @is_on { return }
+  if @is_on { Gong.strike(pitch, delay) }
+}
+
+// This is a port so that a test can listen. The delay is in seconds.
+pub port Gong {
+  strike(pitch: F64, delay: F64)
+}
+
+pub data BrowserGong {}
+
+pub BrowserGong is Gong {
+  fn strike(self, pitch: F64, delay: F64) { play_note(pitch, delay) }
+}
+
+fn play_note(pitch: F64, delay: F64) {
   if @audio is none and window.supports("AudioContext") { @audio = AudioContext() }
   context = @audio else return
   start = context.current_time + delay

@@ -1,0 +1,31 @@
+import test_tabs
+import ./steps { open_game, pin }
+
+type SilentGong {}
+
+SilentGong is Gong {
+  fn strike(self, _pitch: F64, _delay: F64) {}
+}
+
+test "each round strikes a lower note, unless the gong is muted"
+    with test_tabs, Gong = SilentGong {} {
+  tab = open_game()
+  pin(tab, "Fan", 11, 15)
+  tab.click("Mute")
+  pin(tab, "Reed", 16, 4)
+  tab.click("Unmute")
+  pin(tab, "Key", 8, 20)
+  expect Gong.strike.calls.map(call => call.args.pitch) == [880.0, 659.3]
+}
+
+test "the closing tune rises for a shared win, and falls for a loss"
+    with test_tabs, Gong = SilentGong {} {
+  set_time_limit(2m)
+  (setup, is_won) =
+    each((steps.teapot_tie, true), (game.Setup { ..steps.ship_win, deal: 42 }, false))
+  tab = steps.finish(setup)
+  expect tab.is_visible(test_tabs.css(".you.winner")) == is_won
+  tune = Gong.strike.calls.map(call => call.args.pitch)[1..]
+  expect tune.size >= 3
+  for i in 1..tune.size { expect (tune[i] > tune[i - 1]) == is_won }
+}
