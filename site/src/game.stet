@@ -184,9 +184,7 @@ pub fn replay(setup: Setup, pieces: [Piece]) -> Game? {
   claim if result is some(game) { game.setup == setup and game.draft.pieces.you == pieces }
 
   var game = Game(setup)
-  for round, piece in pieces {
-    invariant game.setup == setup and game.draft.pieces.you == pieces[..round]
-
+  for piece in pieces {
     game.play(piece) catch _ { return none }
   }
 

@@ -67,14 +67,6 @@ pub proof fn best_gain_ends_best(
   claim ends_best(pick, pack, pieces, outlook.request, outlook.endings, skill)
 
   gain_is_in_points(outlook, pieces, pick)
-  prove every other: Piece {
-    if pack.has(other.cutout) and skill.tries(other) {
-      total_points(pieces + [other], outlook.request, outlook.endings)
-        <= total_points(pieces + [pick], outlook.request, outlook.endings)
-    }
-  } by {
-    gain_is_in_points(outlook, pieces, other)
-  }
 }
 
 pub fn choose(pack: [Cutout], outlook: Outlook, skill: Skill) -> Piece {
