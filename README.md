@@ -37,35 +37,61 @@ the hardest rivals that you've won against.
 
 These hold for every input, in any call that returns.
 
-- Every pack loses exactly the cutout that was picked, and the rest go to the next puppeteer. Earlier
-  pieces stay where they were. A round is refused just when a pick isn't in its pack or the game is
-  over, and then nothing changes. (`draft.stet`, `game.stet`)
-- Each lit cell of a shadow is counted once, as a match or a spill. Two heaps of cutouts that cover
-  the same lit cells score the same, however they overlap. Only an exact likeness of the lit part
-  gets the perfect score. (`scoring.stet`)
-- A cell that has gone dark is never lit again. The forecast includes the moon's true course, and
-  depends only on where the moon has been so far. (`eclipse.stet`)
-- Given a shadow, a request and some endings, a piece's expected gain is exactly the change in the
-  scores for those endings. No piece that a rival's skill allows has a greater gain than the one that
-  they pin. Giving them the right shadow, request and endings is only tested. (`outlook.stet`,
-  `rivals.stet`, `game.stet`)
-- The winners are just those whom nobody outscores. (`game.stet`)
+- **The draft.** In each round of a game, every pack loses exactly the cutout that its holder
+  pinned, and the rest go to the next puppeteer. Everyone's earlier pieces stay where they were, and
+  the request, the rivals and the moon's course don't change. A round is refused just when your pick
+  isn't in your pack or the game is over, and then nothing changes. Each pack is dealt nine different
+  cutouts. (`Game.play`, `Game.new`, `draft.stet`)
+- **The score.** A puppeteer's matches and spills are the cells that their own pieces cover in that
+  round's light, inside and outside this game's request. That goes for earlier rounds too. Each cell
+  counts once, however many cutouts overlap on it. Only an exact likeness of the lit part gets the
+  perfect score. The winners are just those whom nobody outscores, and there's always at least one.
+  (`Game.score`, `Game.tally`, `Game.leaders`, `scoring.stet`)
+- **The moon.** A cell that has gone dark is never lit again. The forecast lists just the courses
+  that fit where the moon has been so far, once each, so it has the true one and gives nothing away.
+  Each ending is the light that one of those leaves after the last round. (`eclipse.stet`)
+- **The rivals.** In each round of a game, a rival pins a piece that their pack and skill allow, and
+  no other such piece would give them more points. That counts their own pieces against this game's
+  request, over the forecast's endings. An expected gain is exactly what a piece adds to those
+  points. (`Game.play`, `Game.outlook`, `rivals.stet`, `outlook.stet`)
+- **The stars.** A game earns a win just when it's over and nobody outscores you, and the win is for
+  that game's request and rivals. A request's stars are for the hardest rivals among its wins. A new
+  win never takes a star away, or gives one to another request. (`wins.stet`)
+- **A restored game** has the saved setup and just your saved pieces. That a fair save is accepted,
+  and that the rivals pin the same pieces again, is only tested. (`game.replay`)
+- **A link** that the clipboard refuses is put in a toast. This one relies on Stet's experimental
+  model of a page, and no test sees that toast. (`links.stet`)
 
 ## What's only tested
 
-- That the moon hides strictly more in each round, which is tried on all 32 of its courses.
-- The shapes, their turns and flips, the dealing, and the direction in which packs pass.
-- That a game scores the right pieces in the right light, which is compared with a plain count.
-- The page: the mouse, touch and keys, saving, links and small screens. Its tests read back the
-  figures that it shows, and rows of cells from the canvas's pixels.
+The proofs take these as they're defined:
+
+- Which cells a piece covers. Every cutout is compared with a plain model, in every pose and at
+  every pin.
+- Where the moon goes and what it hides. All 32 courses are tried for hiding strictly more in each
+  round, and for veering after rounds 3 and 6.
+- The shape of the sun, that the silhouettes fit on it, and who comes next at the table.
+
+These have no claims:
+
+- That a deal's number always gives the same game, and that deals vary.
+- The gain "right now", the possible score that the results show, and what went under the moon.
+- The page: that the menu and a link start the game that they name, that a friend's link names the
+  game that was played, and that games and wins are saved and read back, from several tabs too. Also
+  the mouse, touch and keys, small screens, and which notes are struck. Its tests read back the
+  figures that it shows, and from the canvas's pixels, dots and rows of cells of each request.
+
+Two things are checked as the page runs, and would end that event with a panic: that the cutout you
+pin is on offer, and that a round whose score is asked for has been played.
 
 The scenery was only looked at. Nobody has listened to the gongs, or tried a screen reader.
 
 ## The code
 
-It's all in `site/src`. The rules are the files above, with `grid`, `cutouts` and `requests`, and
-have no vars or views. `session` holds the game in play, `theater` and the `_picture` files draw it,
-and `menu`, `play` and `results` are the three panels.
+It's all in `site/src`. The rules are `grid`, `cutouts`, `requests`, `draft`, `scoring`, `eclipse`,
+`outlook`, `rivals`, `game` and `wins`, which have no vars or views. `session` holds the game in
+play, `theater` and the `_picture` files draw it, and `menu`, `play` and `results` are the three
+panels.
 
 The page uses Stet's look, icons, dialog, toasts, tooltips and shortcuts. It leaves out
 extra/data_table, since each score stands under its own sun and there's no table.
