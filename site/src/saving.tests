@@ -47,6 +47,31 @@ test "a challenge is shown in place of the saved game" {
   expect tab.is_visible("You've been challenged to deal 42.")
 }
 
+test "beginning a challenge asks before it replaces an unfinished game" {
+  tab = open_game()
+  pin(tab, "Fan", 11, 15)
+  before = tab.screen()
+  tab.visit("/?deal=40&request=ship&rivals=apprentices")
+  tab.click("Begin the eclipse")
+  expect tab.is_visible("Leave your unfinished eclipse?")
+  tab.click("Stay")
+  expect tab.screen() == before
+  tab.reload()
+  expect tab.screen() == before
+
+  tab.visit("/?deal=40&request=ship&rivals=apprentices")
+  tab.click("Begin the eclipse")
+  tab.click("Leave")
+  steps.expect_begun(tab, ship_win)
+}
+
+test "a challenge replaces a finished game without asking" {
+  tab = steps.finish(ship_win)
+  tab.visit("/?deal=3&request=hare&rivals=novices")
+  tab.click("Begin the eclipse")
+  expect round(tab) == "Round 1 of 8"
+}
+
 test "a save whose pick was never on offer is dropped" {
   tab = open_game()
   pin(tab, "Fan", 11, 15)
