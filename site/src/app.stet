@@ -9,10 +9,20 @@ import ./keys
 import ./menu { Menu }
 import ./play { Play }
 import ./results { Results }
+import ./saving
 import ./session
 import ./sound { BrowserGong, Gong }
 import ./theater { Theater }
 import ./toolbar { Toolbar }
+
+// An unfinished game is forgotten, or replaced by a new one, only if you've agreed to leave it.
+claim before saving.forget_game() {
+  session.has_unfinished_game returned false or dialog.confirm returned true
+}
+
+claim before session.start(_) {
+  session.has_unfinished_game returned false or dialog.confirm returned true
+}
 
 with Gong = BrowserGong {}
 

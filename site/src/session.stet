@@ -16,6 +16,12 @@ pub live on_offer: List<Cutout> = if @current is some(playing) and not playing.d
   []
 }
 
+// Behind a challenge's menu, the tab's game is only in its save.
+pub fn has_unfinished_game() -> Bool {
+  playing = (@current else saving.resume()) else return false
+  not playing.draft.is_over()
+}
+
 pub fn start(setup: Setup) {
   fresh = Game(setup)
   saving.save(fresh)
