@@ -17,16 +17,20 @@ var request = links.challenge?.request else Request.hare
 var skill = links.challenge?.skill else Skill.novices
 
 fn begin() {
-  deal = links.challenge?.deal else (1 + Random.below(game.last_deal))
-  session.start(Setup { deal, request: @request, skill: @skill })
+  if await session.may_leave() {
+    deal = links.challenge?.deal else (1 + Random.below(game.last_deal))
+    session.start(Setup { deal, request: @request, skill: @skill })
+  } else {
+    session.resume()
+  }
 
-  // A challenge is for one game, so the next gets a new deal.
+  // A challenge is offered once, so a reload goes on with this game, and the next gets a new deal.
   if links.challenge is not none { router.replace("/") }
 }
 
 pub view Menu() {
   <div class="sky"><Rehearsal key={@request}/></div>
-  <form class="panel menu" on.submit={begin()}>
+  <form class="panel menu" on.submit={await begin()}>
     <h1>"Shadows " <br/> <small>"for the"</small> " Eclipse"</h1>
     <p>
       "Keep one cutout, pin it against the sun, and pass the rest. After eight rounds, the best "

@@ -42,7 +42,7 @@ pub view Results(finished: Game, edit replay_step: Step) {
       />
       <small>{words.moment(@replay_step)}</small>
     </label>
-    <button class="primary" disabled={not @is_settled} on.click={session.leave()}>
+    <button class="primary" disabled={not @is_settled} on.click={await session.leave()}>
       "Play again"
     </button>
     <button on.click={await links.share(finished.setup)}>

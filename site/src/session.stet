@@ -1,4 +1,5 @@
 // The game that's being played, and the cutout that's in your hand.
+import widgets/dialog
 import ./cutouts { Cutout, Piece }
 import ./game { Game, Setup }
 import ./grid { Cell }
@@ -22,6 +23,19 @@ pub fn has_unfinished_game() -> Bool {
   not playing.draft.is_over()
 }
 
+// Asks, if there's an unfinished game to lose.
+pub fn may_leave() -> Bool {
+  if not has_unfinished_game() { return true }
+  await dialog.confirm(
+    "Leave your unfinished eclipse?",
+    detail: "Your shadow will be lost.",
+    accept: "Leave",
+    decline: "Stay",
+  )
+}
+
+pub fn resume() { @current = saving.resume() }
+
 pub fn start(setup: Setup) {
   fresh = Game(setup)
   saving.save(fresh)
@@ -30,6 +44,7 @@ pub fn start(setup: Setup) {
 }
 
 pub fn leave() {
+  if not await may_leave() { return }
   saving.forget_game()
   @current = none
   @held = none

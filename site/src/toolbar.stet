@@ -1,20 +1,8 @@
 // The strip along the top of the sky.
 import icons { Icon }
-import widgets/dialog
 import ./help { Help }
 import ./session
 import ./sound
-
-fn give_up() {
-  if await dialog.confirm(
-    "Leave this eclipse?",
-    detail: "Your shadow will be lost.",
-    accept: "Leave",
-    decline: "Stay",
-  ) {
-    session.leave()
-  }
-}
 
 pub view Toolbar() {
   var shows_help = false
@@ -54,7 +42,7 @@ pub view Toolbar() {
         class="ghost icon"
         aria-label="Leave the game"
         data-tip="Leave the game"
-        on.click={await give_up()}
+        on.click={await session.leave()}
       >
         <Icon name={icons.log_out}/>
       </button>
