@@ -1,4 +1,4 @@
-import test_tabs { css, open_tab, role }
+import test_tabs { css, open_tab, role, wait }
 import ./steps { open_game, pin, play_to_lose, play_to_win, round, ship_win, teapot_tie }
 
 with test_tabs
@@ -123,4 +123,18 @@ test "an easier win takes no star away, even one that another tab has only just 
   steps.pin_piece(tab, last)
   expect tab.is_visible("You cast the finest ship!")
   expect open_tab("/").texts(css(".stars")) == ["☆☆☆", "★★★", "☆☆☆"]
+}
+
+test "a tab whose win was refused by a full disk goes on sharing wins with the others" {
+  set_time_limit(2m)
+  (tab, last) = steps.open_last_round(ship_win)
+  tab.set_storage_full(true)
+  steps.pin_piece(tab, last)
+  expect tab.is_visible("Your changes couldn't be saved on this device.")
+  tab.set_storage_full(false)
+  _ = steps.finish(teapot_tie)
+  wait(1s)
+  tab.click("Play again")
+  expect tab.texts(css(".stars")) == ["☆☆☆", "★★☆", "★★★"]
+  expect open_tab("/").texts(css(".stars")) == ["☆☆☆", "★★☆", "★★★"]
 }
