@@ -138,3 +138,25 @@ test "a tab whose win was refused by a full disk goes on sharing wins with the o
   expect tab.texts(css(".stars")) == ["☆☆☆", "★★☆", "★★★"]
   expect open_tab("/").texts(css(".stars")) == ["☆☆☆", "★★☆", "★★★"]
 }
+
+test "by the next menu, every tab's wins are saved, whichever came first and whatever was refused" {
+  set_time_limit(5m)
+  (is_full, is_heard, is_first) = (each(false, true), each(false, true), each(false, true))
+  other_win = `{"wins":[{"request":"hare","skill":"masters"}]}`
+  (tab, last) = steps.open_last_round(ship_win)
+  if not is_first { tab.store(:local, "record", other_win, is_heard: is_heard) }
+  tab.set_storage_full(is_full)
+  steps.pin_piece(tab, last)
+  tab.set_storage_full(false)
+  if is_first {
+    // The other tab adds to whatever has been saved.
+    var theirs = json.decode<wins.Record>(tab.stored(:local, "record") else "\{}")
+    theirs.add(wins.Win { request: :hare, skill: :masters })
+    tab.store(:local, "record", json.encode(theirs), is_heard: is_heard)
+  }
+
+  wait(1s)
+  tab.click("Play again")
+  saved = json.decode<wins.Record>(tab.stored(:local, "record") else "")
+  expect Request.all.map(request => saved.stars(request)) == [3, 2, 0]
+}
