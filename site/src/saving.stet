@@ -13,12 +13,28 @@ SavedGame is Json
 live saved_game = storage.slot("game", SavedGame {}, area: :tab)
 live record = storage.slot("record", wins.Record {})
 
+// This one is never written, so it has just what's in storage.
+live stored_record = storage.slot("record", wins.Record {})
+
 pub fn save(playing: Game) {
   @saved_game.set(SavedGame { setup: playing.setup, pieces: playing.draft.pieces.you })
   if wins.earned_by(playing) is some(win) { @record.change(it => it.add(win)) }
+  retry_wins()
 }
 
-pub fn forget_game() { @saved_game.set(SavedGame {}) }
+pub fn forget_game() {
+  @saved_game.set(SavedGame {})
+  retry_wins()
+}
+
+// A slot whose save was refused keeps its own value, and won't merge it with another tab's.
+fn retry_wins() {
+  if not @record.has_failed { return }
+  @stored_record.read_again()
+  var merged = copy @stored_record.value
+  merged.merge(@record.value)
+  @record.set(merged)
+}
 
 pub fn resume() -> Game? {
   game.replay(try @saved_game.value.setup, @saved_game.value.pieces)

@@ -36,6 +36,12 @@ pub fn Record.add(edit self, win: Win) {
   if not @wins.has(win) { @wins.push(win) }
 }
 
+pub fn Record.merge(edit self, other: Record) {
+  claim every win: Win { @wins.has(win) == (other.wins.has(win) or (old @wins).has(win)) }
+
+  for win in other.wins { @add(win) }
+}
+
 // A request has a star for each level of skill, up to the highest that you've won against.
 pub fn Record.stars(self, request: Request) -> Int {
   claim every win in @wins {
