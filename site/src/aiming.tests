@@ -1,4 +1,4 @@
-import test_tabs { css }
+import test_tabs { BrowserTab, css, wait }
 import ./steps { aim, click_here, open_game, pixels, plaque, round, sun }
 
 with test_tabs
@@ -72,4 +72,26 @@ test "a slide survives a second finger, and another can follow one that was inte
   tab.finger_down(sun(), pixels(tab, 18), pixels(tab, 15))
   tab.finger_up()
   expect tab.texts(css(".gain"))[0] == "+2 right now"
+}
+
+// The grid's corner is off the sun, so a cutout that's moved there earns nothing.
+fn expect_tap_aims(tab: BrowserTab) {
+  tab.tap(css(".paper:first-child"))
+  expect tab.texts(css(".gain"))[0] != "0 right now"
+  tab.finger_down(sun(), pixels(tab, 0), pixels(tab, 24))
+  tab.finger_up()
+  expect tab.texts(css(".gain"))[0] == "0 right now"
+}
+
+test "a finger that's on the sun as a game ends can aim in the next game" {
+  set_time_limit(2m)
+  (tab, last) = steps.open_last_round(steps.ship_win)
+  tab.tap(last.cutout.title)
+  tab.finger_down(sun(), pixels(tab, 5), pixels(tab, 19))
+  tab.press("enter")
+  tab.finger_up()
+  wait(1s)
+  tab.tap("Play again")
+  tab.tap("Begin the eclipse")
+  expect_tap_aims(tab)
 }
