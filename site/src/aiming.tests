@@ -95,3 +95,30 @@ test "a finger that's on the sun as a game ends can aim in the next game" {
   tab.tap("Begin the eclipse")
   expect_tap_aims(tab)
 }
+
+type Interruption = pin | put_back | swap | read_rules | leave
+
+test "whatever happens while a finger is on the sun, the next one can aim" {
+  set_time_limit(3m)
+  tab = open_game()
+  tab.tap("Fan")
+  tab.finger_down(sun(), pixels(tab, 5), pixels(tab, 19))
+  tab.finger_move(sun(), pixels(tab, 15), pixels(tab, 19))
+  match each(Interruption.pin, :put_back, :swap, :read_rules, :leave) {
+    :pin => tab.press("enter")
+    :put_back => tab.press("escape")
+    :swap => tab.press("2")
+    :read_rules => {
+      tab.press_in("How to play", "enter")
+      tab.press("escape")
+    }
+    :leave => {
+      tab.press_in("Leave the game", "enter")
+      tab.press_in("Leave", "enter")
+    }
+  }
+
+  tab.finger_up()
+  if tab.is_visible("Begin the eclipse") { tab.tap("Begin the eclipse") }
+  expect_tap_aims(tab)
+}
