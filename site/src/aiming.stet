@@ -9,12 +9,17 @@ data Spot { x: F64, y: F64 }
 data Slide { finger: Int, from: Spot, pin: Cell, has_moved: Bool = false }
 
 var is_pressed = false
-var slide: Slide? = none
 
 // A press on a card counts too, which lets a cutout be dragged straight from the pack.
 pub fn press() { @is_pressed = true }
 
-pub fn end_press() { @is_pressed = false }
+// The window hears a press end wherever that happens, even outside the page.
+task end_presses {
+  loop {
+    await Window.wait_for(["pointerup", "pointercancel"])
+    @is_pressed = false
+  }
+}
 
 // Enter pins only while the sun has the focus, which leaves it free to press buttons.
 pub fn focus() { Window.focus("sun") }
@@ -32,41 +37,44 @@ fn carry_to(event: PointerEvent) {
   if cell_under(event) is some(cell) { session.aim(cell) }
 }
 
-fn begin(event: PointerEvent) {
-  piece = session.held else return
-  if not event.touch {
-    @is_pressed = event.button == 0 and not event.ctrl
-  } else if @slide is none {
-    @slide = Slide { finger: event.id, from: spot_of(event), pin: piece.pin }
-  }
-}
-
-fn slide_to(event: PointerEvent) {
-  if edit @slide is some(slide) and slide.finger == event.id {
-    spot = spot_of(event)
-    across = (spot.x - slide.from.x).round().to_int_clamped()
-    down = (spot.y - slide.from.y).round().to_int_clamped()
-    if across != 0 or down != 0 { slide.has_moved = true }
-    session.aim(grid.nearest_cell(slide.pin.x + across, slide.pin.y + down))
-  }
-}
-
-// Returns the slide that this finger was making, if any.
-fn end_slide(event: PointerEvent) -> Slide? {
-  if @slide?.finger == event.id { @slide.take() } else { none }
-}
-
-fn finish(event: PointerEvent) {
-  if event.touch {
-    if end_slide(event) is some(ended) and not ended.has_moved { carry_to(event) }
-  } else if @is_pressed and cell_under(event) is some(cell) {
-    session.aim(cell)
-    session.pin()
-  }
-}
-
 // This lies over your sun.
 pub view AimingPad() {
+  // Only the pad hears a finger lift, so a slide mustn't outlast it.
+  var slide: Slide? = none
+
+  fn begin(event: PointerEvent) {
+    piece = session.held else return
+    if not event.touch {
+      @is_pressed = event.button == 0 and not event.ctrl
+    } else if @slide is none {
+      @slide = Slide { finger: event.id, from: spot_of(event), pin: piece.pin }
+    }
+  }
+
+  fn slide_to(event: PointerEvent) {
+    if edit @slide is some(slide) and slide.finger == event.id {
+      spot = spot_of(event)
+      across = (spot.x - slide.from.x).round().to_int_clamped()
+      down = (spot.y - slide.from.y).round().to_int_clamped()
+      if across != 0 or down != 0 { slide.has_moved = true }
+      session.aim(grid.nearest_cell(slide.pin.x + across, slide.pin.y + down))
+    }
+  }
+
+  // Returns the slide that this finger was making, if any.
+  fn end_slide(event: PointerEvent) -> Slide? {
+    if @slide?.finger == event.id { @slide.take() } else { none }
+  }
+
+  fn finish(event: PointerEvent) {
+    if event.touch {
+      if end_slide(event) is some(ended) and not ended.has_moved { carry_to(event) }
+    } else if @is_pressed and cell_under(event) is some(cell) {
+      session.aim(cell)
+      session.pin()
+    }
+  }
+
   <div
     id="sun"
     role="application"

@@ -27,7 +27,7 @@ claim before session.start(_) {
 with Gong = BrowserGong {}
 
 view Page() {
-  <main class="dark" on.pointerup={aiming.end_press()} on.keydown={keys.press(event)}>
+  <main class="dark" on.keydown={keys.press(event)}>
     <Toolbar/>
     if session.current is some(playing) { <Performance playing={playing}/> } else { <Menu/> }
     <dialog.ConfirmDialog/>
