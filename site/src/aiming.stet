@@ -24,6 +24,13 @@ task end_presses {
 // Enter pins only while the sun has the focus, which leaves it free to press buttons.
 pub fn focus() { Window.focus("sun") }
 
+// toolbar.css asks the same of the screen, to choose its hint.
+pub fn is_finger(event: PointerEvent) -> Bool {
+  acts_as_finger(event, Window.matches_media("(hover: none)"))
+}
+
+fn acts_as_finger(event: PointerEvent, _is_touch_screen: Bool) -> Bool { event.touch }
+
 fn spot_of(event: PointerEvent) -> Spot {
   Spot { x: event.x / event.width * F64(grid.side), y: event.y / event.height * F64(grid.side) }
 }
@@ -44,7 +51,7 @@ pub view AimingPad() {
 
   fn begin(event: PointerEvent) {
     piece = session.held else return
-    if not event.touch {
+    if not is_finger(event) {
       @is_pressed = event.button == 0 and not event.ctrl
     } else if @slide is none {
       @slide = Slide { finger: event.id, from: spot_of(event), pin: piece.pin }
@@ -67,7 +74,7 @@ pub view AimingPad() {
   }
 
   fn finish(event: PointerEvent) {
-    if event.touch {
+    if is_finger(event) {
       if end_slide(event) is some(ended) and not ended.has_moved { carry_to(event) }
     } else if @is_pressed and cell_under(event) is some(cell) {
       session.aim(cell)
@@ -83,7 +90,7 @@ pub view AimingPad() {
     on.keydown.enter={if not event.repeat { session.pin() }}
     class.is-holding={session.held is not none}
     on.pointerdown={begin(event)}
-    on.pointermove={if event.touch { slide_to(event) } else { carry_to(event) }}
+    on.pointermove={if is_finger(event) { slide_to(event) } else { carry_to(event) }}
     on.pointerup={finish(event)}
     on.pointercancel={_ = end_slide(event)}
     on.contextmenu.prevent={if @slide is none { session.turn() }}

@@ -122,3 +122,8 @@ test "whatever happens while a finger is on the sun, the next one can aim" {
   if tab.is_visible("Begin the eclipse") { tab.tap("Begin the eclipse") }
   expect_tap_aims(tab)
 }
+
+// A page test has no pen.
+test "a pen on a tablet slides the cutout, as the hint there says" {
+  expect acts_as_finger(PointerEvent { pen: true }, true)
+}

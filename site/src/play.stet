@@ -35,7 +35,7 @@ view Card(cutout: Cutout, number: Int) {
   }
 
   fn begin_drag(event: PointerEvent) {
-    if event.touch or event.button != 0 { return }
+    if aiming.is_finger(event) or event.button != 0 { return }
     session.hold(cutout)
     aiming.press()
   }
