@@ -29,7 +29,16 @@ pub fn is_finger(event: PointerEvent) -> Bool {
   acts_as_finger(event, Window.matches_media("(hover: none)"))
 }
 
-fn acts_as_finger(event: PointerEvent, _is_touch_screen: Bool) -> Bool { event.touch }
+fn acts_as_finger(event: PointerEvent, is_touch_screen: Bool) -> Bool {
+  // Where the hint says to slide and then press Pin, nothing but a mouse pins by being let go.
+  spec is_mouse = not event.touch and not event.pen
+  claim if is_touch_screen { result != is_mouse }
+
+  // Where it says to click the sun, anything but a finger does.
+  claim if not is_touch_screen { result == event.touch }
+
+  event.touch
+}
 
 fn spot_of(event: PointerEvent) -> Spot {
   Spot { x: event.x / event.width * F64(grid.side), y: event.y / event.height * F64(grid.side) }
