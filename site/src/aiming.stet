@@ -37,7 +37,7 @@ fn acts_as_finger(event: PointerEvent, is_touch_screen: Bool) -> Bool {
   // Where it says to click the sun, anything but a finger does.
   claim if not is_touch_screen { result == event.touch }
 
-  event.touch
+  event.touch or (event.pen and is_touch_screen)
 }
 
 fn spot_of(event: PointerEvent) -> Spot {
