@@ -102,3 +102,16 @@ test "each sun shows the cells that its score counts, at the end and in a replay
   wait(2s)
   expect_suns(tab, played, 3)
 }
+
+test "in a small window, a cutout can be pinned in the sun's top row" {
+  tab = open_game()
+  tab.resize(640, 360)
+  pin(tab, "Fan", 12, 0)
+  expect steps.round(tab) == "Round 2 of 8"
+}
+
+test "your sun still shows when a laptop's window is zoomed to 400%" {
+  tab = open_game()
+  tab.resize(320, 200)
+  expect tab.bounding_box(css(".you .stage")).width >= 150.0
+}
