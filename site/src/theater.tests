@@ -115,3 +115,19 @@ test "your sun still shows when a laptop's window is zoomed to 400%" {
   tab.resize(320, 200)
   expect tab.bounding_box(css(".you .stage")).width >= 150.0
 }
+
+test "in any window, a cell is at least six pixels wide, and the pointer reaches the sun's edges" {
+  set_time_limit(5m)
+  tab = open_game()
+  tab.click("Fan")
+  for width in [320, 500, 520, 640, 900, 1400] {
+    for height in [200, 330, 510, 900] {
+      tab.resize(width, height)
+      expect tab.bounding_box(css(".you .stage")).width >= 6.0 * F64(grid.side)
+      expect not tab.overflows_horizontally(css("html"))
+
+      // The step fails if anything else is in the way.
+      for (x, y) in [(0, 0), (12, 0), (24, 0), (0, 24), (24, 24)] { steps.aim(tab, x, y) }
+    }
+  }
+}
