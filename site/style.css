@@ -10,6 +10,7 @@
   --gold: #ffc861;
   --paper: #fff0c8;
   --serif: "Iowan Old Style", "Palatino Linotype", Palatino, Georgia, "Liberation Serif", serif;
+  --shortest-sky: 18rem;
   --font-heading: var(--serif);
 }
 
@@ -33,6 +34,7 @@ main {
   display: grid;
   grid-template: minmax(0, 1fr) / minmax(0, 1fr) clamp(20rem, 27vw, 27rem);
   height: 100dvh;
+  min-height: var(--shortest-sky);
 }
 
 .sky { position: relative; grid-area: 1 / 1; container-type: size; }
@@ -99,9 +101,13 @@ button.paper[aria-pressed="true"] {
 
 .thumbnail { width: 100%; aspect-ratio: 1; }
 
-/* In a tall window, the panel goes under the sky. */
-@media (max-aspect-ratio: 1 / 1) {
-  main { grid-template: minmax(min(92vw, 55dvh), 1fr) auto / minmax(0, 1fr); height: auto; min-height: 100dvh; }
+/* In a tall or narrow window, the panel goes under the sky. */
+@media (max-aspect-ratio: 1 / 1), (max-width: 32rem) {
+  main {
+    grid-template: minmax(clamp(var(--shortest-sky), 55dvh, 92vw), 1fr) auto / minmax(0, 1fr);
+    height: auto;
+    min-height: 100dvh;
+  }
 
   .panel {
     gap: 0.5rem;

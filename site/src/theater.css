@@ -108,7 +108,7 @@
 }
 
 /* In a small sky, your sun takes most of the room, and the rivals tuck in under its curve. */
-@container (max-width: 36rem) {
+@container (max-width: 36rem) or (max-height: 22rem) {
   .theater {
     --ground: 3.75rem;
     --tallest-sun: calc((100cqh - var(--ground) - 2.6rem) / 1.2);

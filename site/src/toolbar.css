@@ -1,3 +1,4 @@
+/* This can reach over the sun, so only its buttons take the pointer, and they stay at the top. */
 header {
   z-index: 3;
   display: flex;
@@ -5,9 +6,10 @@ header {
   align-items: center;
   align-self: start;
   padding: 0.5rem 0.6rem 0.5rem 1rem;
+  pointer-events: none;
 }
 
-button { color: var(--paper); }
+button { align-self: start; color: var(--paper); pointer-events: auto; }
 .hint { flex: 1; margin: 0; color: var(--paper); font-size: 0.85rem; }
 .for-finger { display: none; }
 
