@@ -1,4 +1,4 @@
-import test_tabs { css }
+import test_tabs { css, open_tab, role, wait }
 import ./steps { open_game, plaque, read_row, round }
 
 with test_tabs
@@ -38,4 +38,12 @@ test "holding Enter on a card picks it up, and doesn't go on to pin it" {
   expect round(tab) == "Round 1 of 8" and tab.texts(css("[aria-pressed=true] .name")) == ["Fan"]
   tab.press("enter")
   expect round(tab) == "Round 2 of 8"
+}
+
+test "what a request's stars mean can be read with the keyboard" {
+  tab = open_tab("/")
+  tab.set_frame_rate(1)
+  tab.press_in("Teapot", "tab")
+  wait(500ms)
+  expect tab.texts(role(:tooltip)) == ["Your hare has yet to win"]
 }
