@@ -88,7 +88,7 @@ view Stars(choice: Request) {
     "Your {choice.name} has yet to win"
   }
 
-  <span class="stars" role="img" aria-label={@meaning} data-tip={@meaning}>
+  <span class="stars" role="img" tabindex="0" aria-label={@meaning} data-tip={@meaning}>
     "{"★".repeat(@count)}{"☆".repeat(Skill.all.size - @count)}"
   </span>
 }
