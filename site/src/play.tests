@@ -102,3 +102,11 @@ test "packs go round the table, and come back three cutouts short" {
   pin(tab, "Key", 8, 20)
   expect tab.texts(css(".name")).join(" ") == "Arch Flag Bottle Crescent Leaf Wedge"
 }
+
+test "Flip's icon is mirrored left and right, as the cutout is" {
+  tab = open_game()
+  drawing = tab.attribute(css(".tools button:nth-child(2) path"), "d") else ""
+
+  // This is the top dash of a mirror that runs down the middle.
+  expect drawing.contains("M12 2v2")
+}
