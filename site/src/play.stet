@@ -85,7 +85,7 @@ view Tools() {
       <Icon name={icons.rotate_cw}/>"Turn"
     </button>
     <button disabled={@is_empty_handed} on.click={session.flip()}>
-      <Icon name={icons.flip_horizontal_2}/>"Flip"
+      <Icon name={icons.flip_vertical_2}/>"Flip"
     </button>
     <button class="primary" disabled={@is_empty_handed} on.click={session.pin()}>
       <Icon name={icons.pin}/>"Pin"
