@@ -29,3 +29,10 @@ test "the closing tune rises for a shared win, and falls for a loss"
   expect tune.size >= 3
   for i in 1..tune.size { expect (tune[i] > tune[i - 1]) == is_won }
 }
+
+test "muting after the last pin silences the closing tune" with test_tabs, Gong = SilentGong {} {
+  tab = steps.finish(steps.ship_win)
+  tab.click("Mute")
+  test_tabs.wait(3s)
+  expect Gong.strike.calls.size == 1
+}
