@@ -30,9 +30,15 @@ test "the closing tune rises for a shared win, and falls for a loss"
   for i in 1..tune.size { expect (tune[i] > tune[i - 1]) == is_won }
 }
 
-test "muting after the last pin silences the closing tune" with test_tabs, Gong = SilentGong {} {
+test "wherever the closing tune is muted, no later note is struck"
+    with test_tabs, Gong = SilentGong {} {
+  set_time_limit(3m)
+  heard = each(0..applause.size)
   tab = steps.finish(steps.ship_win)
+  test_tabs.wait(900ms + 200ms * heard)
   tab.click("Mute")
-  test_tabs.wait(3s)
-  expect Gong.strike.calls.size == 1
+  test_tabs.wait(2s)
+
+  // The last round has a note of its own.
+  expect Gong.strike.calls.size == 1 + heard
 }
