@@ -17,31 +17,41 @@ var audio: AudioContext? = none
 pub fn toggle() { @muted.set(@is_on) }
 
 pub fn mark_round(playing: Game) {
-  strike(scale[playing.draft.step - 1], 0.0)
-  if not playing.draft.is_over() { return }
-  tune = if playing.leaders().has(:you) { applause[..] } else { consolation[..] }
-  for i, pitch in tune { strike(pitch, 1.0 + 0.2 * F64(i)) }
+  strike(scale[playing.draft.step - 1])
+  if playing.draft.is_over() { play_closing_tune(playing.leaders().has(:you)) }
 }
 
-fn strike(pitch: F64, delay: F64) {
-  if @is_on { Gong.strike(pitch, delay) }
+// Each note is struck only when it's due, so muting stops the rest.
+action play_closing_tune(is_won: Bool) {
+  restart if running
+
+  await sleep(1s)
+  tune: List<F64> = if is_won { applause } else { consolation }
+  for pitch in tune {
+    strike(pitch)
+    await sleep(200ms)
+  }
 }
 
-// This is a port so that a test can listen. The delay is in seconds.
+fn strike(pitch: F64) {
+  if @is_on { Gong.strike(pitch) }
+}
+
+// This is a port so that a test can listen.
 pub port Gong {
-  strike(pitch: F64, delay: F64)
+  strike(pitch: F64)
 }
 
 pub data BrowserGong {}
 
 pub BrowserGong is Gong {
-  fn strike(self, pitch: F64, delay: F64) { play_note(pitch, delay) }
+  fn strike(self, pitch: F64) { play_note(pitch) }
 }
 
-fn play_note(pitch: F64, delay: F64) {
+fn play_note(pitch: F64) {
   if @audio is none and window.supports("AudioContext") { @audio = AudioContext() }
   context = @audio else return
-  start = context.current_time + delay
+  start = context.current_time
   ring(context, pitch, 0.1, start, 1.8)
 
   // An overtone that's out of tune is what makes it sound like metal.

@@ -4,7 +4,7 @@ import ./steps { open_game, pin }
 type SilentGong {}
 
 SilentGong is Gong {
-  fn strike(self, _pitch: F64, _delay: F64) {}
+  fn strike(self, _pitch: F64) {}
 }
 
 test "each round strikes a lower note, unless the gong is muted"
@@ -25,6 +25,7 @@ test "the closing tune rises for a shared win, and falls for a loss"
     each((steps.teapot_tie, true), (game.Setup { ..steps.ship_win, deal: 42 }, false))
   tab = steps.finish(setup)
   expect tab.is_visible(test_tabs.css(".you.winner")) == is_won
+  test_tabs.wait(2s)
   tune = Gong.strike.calls.map(call => call.args.pitch)[1..]
   expect tune.size >= 3
   for i in 1..tune.size { expect (tune[i] > tune[i - 1]) == is_won }
