@@ -6,6 +6,7 @@ import ./aiming { AimingPad }
 import ./eclipse { Step, rounds }
 import ./game { Game }
 import ./keys
+import ./links { BrowserCopier, Copier }
 import ./menu { Menu }
 import ./play { Play }
 import ./results { Results }
@@ -24,6 +25,7 @@ claim before session.start(_) {
   session.has_unfinished_game returned false or dialog.confirm returned true
 }
 
+with Copier = BrowserCopier {}
 with Gong = BrowserGong {}
 
 view Page() {

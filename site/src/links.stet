@@ -17,16 +17,28 @@ fn read_challenge() -> Setup? {
 }
 
 pub fn share(setup: Setup) {
-  // A test can't make the clipboard refuse, so this is left to a claim.
-  claim after Clipboard.write(refused) returned false {
+  claim after Copier.write(refused) returned :refused {
     toasts.show("Send your friend this link: {refused}") called
   }
 
   link = "{window.location.origin}{window.location.pathname}"
     + "?deal={setup.deal}&request={setup.request.name}&rivals={setup.skill.name}"
-  if await Clipboard.write(link) {
+  if await Copier.write(link) is :copied {
     toasts.show("The link is copied. It deals the same packs under the same moon.")
   } else {
     toasts.show("Send your friend this link: {link}", duration: 0s)
+  }
+}
+
+// This is a port so that a test can refuse.
+pub port Copier {
+  write(text: Str) within forever -> copied | refused
+}
+
+pub data BrowserCopier {}
+
+pub BrowserCopier is Copier {
+  fn write(self, text: Str) -> Copier.write {
+    if await Clipboard.write(text) { :copied } else { :refused }
   }
 }
