@@ -16,3 +16,18 @@ test "a link that the clipboard refuses is put in a field, where the keyboard ca
   link = tab.value("Send your friend this link")
   expect link.starts_with("http") and link.ends_with("/?deal=40&request=ship&rivals=apprentices")
 }
+
+test "however copying fails, and however often, the link shows once and goes with its game" {
+  set_time_limit(2m)
+  tab = steps.finish(ship_win)
+  answers: List<Copier.write> = [:malformed, :refused, :timed_out, :refused]
+  for answer in answers {
+    Copier.write.answer_next(answer)
+    tab.press_in("Challenge a friend to this deal", "enter")
+    test_tabs.wait(10s)
+    expect tab.screen().split_text("?deal=40").list().size == 2
+  }
+
+  tab.press_in("Play again", "enter")
+  expect not tab.screen().contains("?deal=40")
+}
