@@ -16,18 +16,17 @@ fn read_challenge() -> Setup? {
   }
 }
 
-pub fn share(setup: Setup) {
-  claim after Copier.write(refused) returned :refused {
-    toasts.show("Send your friend this link: {refused}") called
-  }
+// Returns the link if it couldn't be copied, so that it can be shown instead.
+pub fn share(setup: Setup) -> Text? {
+  claim (result is none) == (Copier.write returned :copied)
+  claim if result is some(link) { Copier.write(link) called }
+  claim before toasts.show(_) { Copier.write returned :copied }
 
   link = "{window.location.origin}{window.location.pathname}"
     + "?deal={setup.deal}&request={setup.request.name}&rivals={setup.skill.name}"
-  if await Copier.write(link) is :copied {
-    toasts.show("The link is copied. It deals the same packs under the same moon.")
-  } else {
-    toasts.show("Send your friend this link: {link}", duration: 0s)
-  }
+  if await Copier.write(link) is not :copied { return link }
+  toasts.show("The link is copied. It deals the same packs under the same moon.")
+  none
 }
 
 // This is a port so that a test can refuse.

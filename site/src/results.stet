@@ -10,6 +10,7 @@ pub view Results(finished: Game, edit replay_step: Step) {
   live yours = finished.tally(:you, rounds)
   live swallowed = finished.swallowed(:you)
   var is_settled = false
+  var uncopied_link: Text? = none
 
   // Play again appears about where Pin was, and a double press mustn't dismiss the verdict.
   task settle {
@@ -45,8 +46,11 @@ pub view Results(finished: Game, edit replay_step: Step) {
     <button class="primary" disabled={not @is_settled} on.click={await session.leave()}>
       "Play again"
     </button>
-    <button on.click={await links.share(finished.setup)}>
+    <button on.click={@uncopied_link = await links.share(finished.setup)}>
       <Icon name={icons.link}/>"Challenge a friend to this deal"
     </button>
+    if @uncopied_link is some(link) {
+      <label>"Send your friend this link" <input readonly autofocus value={link}/></label>
+    }
   </section>
 }
