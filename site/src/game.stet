@@ -36,6 +36,13 @@ pub fn Game.new(setup: Setup) -> Game {
   Game { setup, course: eclipse.courses[dice.below(eclipse.courses.size)], draft: Draft(packs) }
 }
 
+// A friend gets your packs and your moon, even if they choose another request or other rivals.
+pub proof fn deal_decides_packs_and_moon(yours: Setup, theirs: Setup) {
+  require yours.deal == theirs.deal
+  claim Game(yours).draft.packs == Game(theirs).draft.packs
+  claim Game(yours).course == Game(theirs).course
+}
+
 spec fn are_different(pack: [Cutout]) -> Bool {
   every later in 0..pack.size {
     every earlier in 0..later { pack[earlier] != pack[later] }
@@ -132,6 +139,13 @@ pub fn Game.outlook(self, who: Puppeteer) -> Outlook {
 
 // The outlook if the moon were to stop where it is.
 pub fn Game.present_outlook(self, who: Puppeteer) -> Outlook {
+  claim every cell: Cell {
+    result.shadow.has(cell) == scoring.covers(@draft.pieces.of(who), cell)
+  }
+
+  claim identical(result.request, @setup.request.silhouette())
+  claim result.endings.size == 1 and identical(result.endings[0], @course.light(@draft.step))
+
   Outlook(@shadow(who, @draft.step), @setup.request.silhouette(), [@course.light(@draft.step)])
 }
 
@@ -147,6 +161,7 @@ pub fn Game.tally(self, who: Puppeteer, step: Step) -> Tally {
   spec light = @course.light(step)
   claim result.matched == scoring.matches(pieces, request, light)
   claim result.spilled == scoring.spills(pieces, request, light)
+  claim result.perfect_score() == light.count(cell => request.has(cell))
 
   proof scoring.tally_counts_pieces(pieces, @shadow(who, step), request, light)
   scoring.tally(@shadow(who, step), @setup.request.silhouette(), @course.light(step))
@@ -154,8 +169,21 @@ pub fn Game.tally(self, who: Puppeteer, step: Step) -> Tally {
 
 // The part of a shadow that the moon has hidden.
 pub fn Game.swallowed(self, who: Puppeteer) -> Tally {
-  darkness = grid.sun.difference(@course.light(@draft.step))
-  scoring.tally(@shadow(who, @draft.step), @setup.request.silhouette(), darkness)
+  spec pieces = @draft.pieces.of(who)
+  spec request = @setup.request.silhouette()
+  claim result.matched == scoring.matches(pieces, request, @darkness())
+  claim result.spilled == scoring.spills(pieces, request, @darkness())
+
+  proof scoring.tally_counts_pieces(pieces, @shadow(who, @draft.step), request, @darkness())
+  scoring.tally(@shadow(who, @draft.step), @setup.request.silhouette(), @darkness())
+}
+
+fn Game.darkness(self) -> Region {
+  claim every cell: Cell {
+    result.has(cell) == (grid.sun.has(cell) and not @course.light(@draft.step).has(cell))
+  }
+
+  grid.sun.difference(@course.light(@draft.step))
 }
 
 pub fn Game.score(self, who: Puppeteer) -> Int {

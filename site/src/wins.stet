@@ -37,7 +37,9 @@ pub fn Record.add(edit self, win: Win) {
 }
 
 pub fn Record.merge(edit self, other: Record) {
-  claim every win: Win { @wins.has(win) == (other.wins.has(win) or (old @wins).has(win)) }
+  claim every win: Win {
+    @wins.has(win) == (other.wins.has(win) or (old @wins).has(win))
+  }
 
   for win in other.wins { @add(win) }
 }
