@@ -37,8 +37,12 @@ pub const courses: List<Course> = Bearing.all.flat_map(from => {
   Veer.all.flat_map(early => Veer.all.map(late => Course { from, early, late }))
 })
 
+// The moon is always near enough to touch the sun.
+const farthest = grid.side * units_per_cell
+pub type MoonOffset = Int where -farthest <= it <= farthest
+
 // The moon's center, measured from the sun's.
-pub data Moon { x: Int, y: Int }
+pub data Moon { x: MoonOffset, y: MoonOffset }
 
 pub fn Moon.hides(self, cell: Cell) -> Bool {
   across = (cell.x - grid.middle) * units_per_cell - @x
