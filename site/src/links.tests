@@ -1,4 +1,4 @@
-import test_tabs { css, role, wait }
+import test_tabs { wait }
 import ./steps { ship_win }
 
 type RefusingCopier {}
@@ -24,7 +24,7 @@ test "however copying fails, and however often, the link shows once and goes wit
   for answer in answers {
     Copier.write.answer_next(answer)
     tab.press_in("Challenge a friend to this deal", "enter")
-    test_tabs.wait(10s)
+    wait(10s)
     expect tab.screen().split_text("?deal=40").list().size == 2
   }
 

@@ -85,6 +85,7 @@ view Tools() {
       <Icon name={icons.rotate_cw}/>"Turn"
     </button>
     <button disabled={@is_empty_handed} on.click={session.flip()}>
+      // This icon is named for its mirror's line.
       <Icon name={icons.flip_vertical_2}/>"Flip"
     </button>
     <button class="primary" disabled={@is_empty_handed} on.click={session.pin()}>

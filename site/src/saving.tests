@@ -125,7 +125,7 @@ test "an easier win takes no star away, even one that another tab has only just 
   expect open_tab("/").texts(css(".stars")) == ["☆☆☆", "★★★", "☆☆☆"]
 }
 
-test "a tab whose win was refused by a full disk goes on sharing wins with the others" {
+test "a tab whose win was refused by full storage goes on sharing wins with the others" {
   set_time_limit(2m)
   (tab, last) = steps.open_last_round(ship_win)
   tab.set_storage_full(true)
