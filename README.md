@@ -9,15 +9,25 @@ teapot, while the moon eats the sun. A game has eight rounds, and takes a few mi
 
 It's written in Stet, whose pages are experimental. It has only been tried in Chromium.
 
+## A question for the owner
+
+Should a click pin a cutout under the mouse, or where it's shown? It now goes under the mouse. The
+two differ if you pick or move it by keys, and then click without moving the mouse, so it can earn
+something other than the gain that was shown. Enter and Pin always pin it where it's shown.
+
 ## Playing
 
-Pick a card, and click your sun to pin it. With a finger, slide on the sun and then press Pin. With
-keys, 1 to 9 pick, the arrows move, R turns, F flips, Enter pins and Escape puts the cutout back.
+Pick a card, and click your sun to pin it. With a finger, or a pen on a tablet, slide on the sun and
+then press Pin. With keys, 1 to 9 pick, the arrows move, R turns, F flips, Enter pins and Escape puts
+the cutout back.
 
 Cover the orange cells and keep off the pale ones. The bigger a cell's dot, the likelier the moon is
 to take it. Afterward you can replay the eclipse, or copy a link that gives a friend the same packs
-and the same moon. A game outlasts a reload of its tab. Each request keeps one to three stars, for
-the hardest rivals that you've won against.
+and the same moon. If the link can't be copied, it's shown in a field.
+
+A game outlasts a reload of its tab, and a friend's link asks before it replaces an unfinished one.
+Each request keeps one to three stars, for the hardest rivals that you've won against. If a win can't
+be saved, the page says so, and tries again whenever you begin a game, pin or leave in that tab.
 
 ## The rules
 
@@ -41,26 +51,34 @@ These hold for every input, in any call that returns.
   pinned, and the rest go to the next puppeteer. Everyone's earlier pieces stay where they were, and
   the request, the rivals and the moon's course don't change. A round is refused just when your pick
   isn't in your pack or the game is over, and then nothing changes. Each pack is dealt nine different
-  cutouts. (`Game.play`, `Game.new`, `draft.stet`)
+  cutouts, and a deal's number alone decides the packs and the moon. (`game.stet`, `draft.stet`)
 - **The score.** A puppeteer's matches and spills are the cells that their own pieces cover in that
   round's light, inside and outside this game's request. That goes for earlier rounds too. Each cell
-  counts once, however many cutouts overlap on it. Only an exact likeness of the lit part gets the
-  perfect score. The winners are just those whom nobody outscores, and there's always at least one.
-  (`Game.score`, `Game.tally`, `Game.leaders`, `scoring.stet`)
+  counts once, however many cutouts overlap on it. The possible score is the request's lit cells,
+  and only an exact likeness of those gets it. What went under the moon is counted in the same way,
+  on the sun's dark cells. The winners are just those whom nobody outscores, and there's always at
+  least one. (`Game.score`, `Game.tally`, `Game.swallowed`, `Game.leaders`, `scoring.stet`)
 - **The moon.** A cell that has gone dark is never lit again. The forecast lists just the courses
   that fit where the moon has been so far, once each, so it has the true one and gives nothing away.
   Each ending is the light that one of those leaves after the last round. (`eclipse.stet`)
 - **The rivals.** In each round of a game, a rival pins a piece that their pack and skill allow, and
   no other such piece would give them more points. That counts their own pieces against this game's
   request, over the forecast's endings. An expected gain is exactly what a piece adds to those
-  points. (`Game.play`, `Game.outlook`, `rivals.stet`, `outlook.stet`)
+  points, and the gain "right now" is the same for this round's light. (`Game.play`, `Game.outlook`,
+  `Game.present_outlook`, `rivals.stet`, `outlook.stet`)
 - **The stars.** A game earns a win just when it's over and nobody outscores you, and the win is for
   that game's request and rivals. A request's stars are for the hardest rivals among its wins. A new
-  win never takes a star away, or gives one to another request. (`wins.stet`)
+  win never takes a star away, or gives one to another request, and merging two records keeps just
+  the wins of both. Storing them is only tested. (`wins.stet`)
 - **A restored game** has the saved setup and just your saved pieces. That a fair save is accepted,
   and that the rivals pin the same pieces again, is only tested. (`game.replay`)
-- **A link** that the clipboard refuses is put in a toast. This one relies on Stet's experimental
-  model of a page, and no test sees that toast. (`links.stet`)
+
+These also rely on Stet's experimental model of a page.
+
+- **Leaving.** No handler starts a game or forgets the saved one, unless it found no unfinished game
+  or you agreed to a question. Finding that game is only tested. (`app.stet`)
+- **A link** is said to be copied only if it was, and is otherwise handed back to be shown. Its text
+  and its field are only tested. (`links.stet`)
 
 ## What's only tested
 
@@ -70,21 +88,24 @@ The proofs take these as they're defined:
   every pin.
 - Where the moon goes and what it hides. All 32 courses are tried for hiding strictly more in each
   round, and for veering after rounds 3 and 6.
-- The shape of the sun, that the silhouettes fit on it, and who comes next at the table.
+- The shape of the sun, which silhouette each request has, and that they fit on the sun.
+- Whose pack and pieces are whose (`Trio.of`), and who comes next at the table.
 
 These have no claims:
 
-- That a deal's number always gives the same game, and that deals vary.
-- The gain "right now", the possible score that the results show, and what went under the moon.
+- That deals vary.
 - The page: that the menu and a link start the game that they name, that a friend's link names the
   game that was played, and that games and wins are saved and read back, from several tabs too. Also
-  the mouse, touch and keys, small screens, and which notes are struck. Its tests read back the
-  figures that it shows, and from the canvas's pixels, dots and rows of cells of each request.
+  the mouse, touch and keys, windows from 320 by 200 up, and which notes are struck. Its tests read
+  back the figures that it shows, and from the canvas's pixels, dots and rows of cells of each
+  request.
 
 Two things are checked as the page runs, and would end that event with a panic: that the cutout you
 pin is on offer, and that a round whose score is asked for has been played.
 
-The scenery was only looked at. Nobody has listened to the gongs, or tried a screen reader.
+The scenery was only looked at. A page test has no pen, and can't let go of the mouse outside the
+window, so those were only tried by sending events to Chromium. Nobody has listened to the gongs, or
+tried a screen reader.
 
 ## The code
 
