@@ -127,3 +127,59 @@ test "whatever happens while a finger is on the sun, the next one can aim" {
 test "a pen on a tablet slides the cutout, as the hint there says" {
   expect acts_as_finger(PointerEvent { pen: true }, true)
 }
+
+fn gain(tab: BrowserTab) -> Text { tab.texts(css(".gain b"))[0] }
+
+// Moves the mouse a pixel from the middle of a cell.
+fn tremble(tab: BrowserTab, x: Int, y: Int) {
+  tab.point_at(sun(), pixels(tab, x) + 1.0, pixels(tab, y))
+}
+
+// Leaves the mouse at (18, 15), and the Fan at (11, 15).
+fn open_nudged_fan() -> BrowserTab {
+  tab = open_game()
+  tab.click("Fan")
+  aim(tab, 18, 15)
+  expect gain(tab) == "+2"
+  for _ in 0..7 { tab.press("left") }
+  expect gain(tab) == "+30"
+  tab
+}
+
+test "a click pins the cutout where the arrow keys left it, even if the mouse trembles" {
+  tab = open_nudged_fan()
+  tremble(tab, 18, 15)
+  expect gain(tab) == "+30"
+  click_here(tab)
+  expect plaque(tab, "you") == "You 30 30 matched − 0 spilled"
+}
+
+test "the mouse takes the cutout back from the arrow keys by moving into another cell" {
+  tab = open_nudged_fan()
+  aim(tab, 17, 15)
+  expect gain(tab) == "+12"
+  click_here(tab)
+  expect plaque(tab, "you") == "You 12 21 matched − 9 spilled"
+}
+
+test "a cutout that's picked by its number appears under the mouse, round after round" {
+  tab = open_game()
+  aim(tab, 11, 15)
+  tab.press("1")
+  expect gain(tab) == "+27"
+  click_here(tab)
+  expect plaque(tab, "you") == "You 27 27 matched − 0 spilled"
+  tab.press("1")
+  tab.press("enter")
+  expect steps.pinned(tab).map(piece => (piece.pin.x, piece.pin.y)) == [(11, 15), (11, 15)]
+}
+
+test "once the mouse has left the sun, a cutout that's picked by its number appears in the middle" {
+  tab = open_game()
+  aim(tab, 11, 15)
+  tab.hover("Mute")
+  tab.press("1")
+  expect gain(tab) == "+23"
+  tab.click("Pin")
+  expect plaque(tab, "you") == "You 23 25 matched − 2 spilled"
+}

@@ -1,5 +1,5 @@
 // Steps that the page tests share.
-import json
+import json { Json }
 import test_tabs { BrowserTab, css, open_tab }
 import ./cutouts { Piece }
 import ./draft { Puppeteer }
@@ -69,6 +69,14 @@ pub fn finish(setup: Setup) -> BrowserTab {
 pub fn round(tab: BrowserTab) -> Text { tab.texts(css("h1")).join("") }
 
 pub fn plaque(tab: BrowserTab, who: Str) -> Text { tab.texts(css(".{who} .plaque")).join("") }
+
+data Save { pieces: List<Piece> }
+Save is Json
+
+// The pieces that you've pinned, as the tab has saved them.
+pub fn pinned(tab: BrowserTab) -> List<Piece> {
+  json.decode<Save>(tab.stored(:tab, "game") else "").pieces
+}
 
 // Expects the scores that the rules give this game, and your pack if there's a round to play.
 pub fn expect_game(tab: BrowserTab, expected: Game) {
