@@ -1,5 +1,5 @@
 import test_tabs { BrowserTab, css, wait }
-import ./steps { aim, click_here, open_game, pixels, plaque, round, sun }
+import ./steps { aim, click_here, open_game, pixels, plaque, round, sun, tremble }
 
 with test_tabs
 
@@ -129,11 +129,6 @@ test "a pen on a tablet slides the cutout, as the hint there says" {
 }
 
 fn gain(tab: BrowserTab) -> Text { tab.texts(css(".gain b"))[0] }
-
-// Moves the mouse a pixel from the middle of a cell.
-fn tremble(tab: BrowserTab, x: Int, y: Int) {
-  tab.point_at(sun(), pixels(tab, x) + 1.0, pixels(tab, y))
-}
 
 // Leaves the mouse at (18, 15), and the Fan at (11, 15).
 fn open_nudged_fan() -> BrowserTab {

@@ -26,6 +26,11 @@ pub fn pixels(tab: BrowserTab, place: Int) -> F64 {
 
 pub fn aim(tab: BrowserTab, x: Int, y: Int) { tab.point_at(sun(), pixels(tab, x), pixels(tab, y)) }
 
+// Moves the mouse a pixel from the middle of a cell.
+pub fn tremble(tab: BrowserTab, x: Int, y: Int) {
+  tab.point_at(sun(), pixels(tab, x) + 1.0, pixels(tab, y))
+}
+
 pub fn click_here(tab: BrowserTab) {
   tab.pointer_down()
   tab.pointer_up()

@@ -1,0 +1,185 @@
+// Any mix of mouse, keys and fingers, against a plain model of the cutout in your hand.
+import random
+import test_tabs { BrowserTab, css }
+import ./cutouts { Piece }
+import ./game { Game, Setup }
+import ./grid { Cell }
+import ./steps { aim, click_here, pixels, sun }
+import ./words
+
+with test_tabs
+
+type Act =
+  | point
+  | tremble
+  | move_away
+  | click_card
+  | tap_card
+  | number
+  | arrow
+  | turn
+  | flip
+  | put_back
+  | tap
+  | slide
+  | read_rules
+
+type WayToPin = click | drag | enter | click_pin | tap_pin
+
+// There are few, so that the mouse often comes back to where it was.
+const places: List<Cell> = [Cell { x: 11, y: 15 }, Cell { x: 18, y: 15 }, Cell { x: 24, y: 15 }]
+
+data Model { playing: Game, held: Piece? = none, mouse: Cell? = none }
+
+fn Model.pick(edit self, card: Int, if_empty: Cell) {
+  cutout = @playing.draft.packs.you[card]
+  if @held?.cutout != cutout { @held = Piece { cutout, pin: @held?.pin else if_empty } }
+}
+
+fn Model.put(edit self, place: Cell) {
+  if edit @held is some(piece) { piece.pin = place }
+}
+
+fn Model.move_mouse(edit self, place: Cell) {
+  if @mouse != place { @put(place) }
+  @mouse = place
+}
+
+fn Model.shift_right(edit self) {
+  if @held is some(piece) { @put(Cell { x: min(piece.pin.x + 1, 24), y: piece.pin.y }) }
+}
+
+fn Model.allows_pin_button(self) -> Bool { @held is not none }
+
+fn Model.pin(edit self) {
+  if @held.take() is some(piece) { @playing.play(piece) }
+}
+
+fn card_at(card: Int) -> Text { css(".paper:nth-child({card + 1})") }
+
+fn act(tab: BrowserTab, edit model: Model, chosen: Act, card: Int, place: Cell) {
+  Log.line("{chosen.name} (card {card}, column {place.x})")
+  match chosen {
+    :point => {
+      aim(tab, place.x, place.y)
+      model.move_mouse(place)
+    }
+    :tremble => if model.mouse is some(cell) { steps.tremble(tab, cell.x, cell.y) }
+    :move_away => {
+      tab.hover("Mute")
+      model.mouse = none
+    }
+    :click_card => {
+      tab.click(card_at(card))
+      model.mouse = none
+      model.pick(card, grid.center)
+    }
+    :tap_card => {
+      tab.tap(card_at(card))
+      model.pick(card, grid.center)
+    }
+    :number => {
+      tab.press("{card + 1}")
+      model.pick(card, model.mouse else grid.center)
+    }
+    :arrow => {
+      tab.press("right")
+      model.shift_right()
+    }
+    :turn => {
+      tab.press("r")
+      if edit model.held is some(piece) { piece.pose = piece.pose.turned() }
+    }
+    :flip => {
+      tab.press("f")
+      if edit model.held is some(piece) { piece.pose = piece.pose.flipped() }
+    }
+    :put_back => {
+      tab.press("escape")
+      model.held = none
+    }
+    :tap => {
+      tab.finger_down(sun(), pixels(tab, place.x), pixels(tab, place.y))
+      tab.finger_up()
+      model.put(place)
+    }
+    :slide => {
+      tab.finger_down(sun(), pixels(tab, 5), pixels(tab, 20))
+      tab.finger_move(sun(), pixels(tab, 6), pixels(tab, 20))
+      tab.finger_up()
+      model.shift_right()
+    }
+    :read_rules => {
+      tab.press_in("How to play", "enter")
+      tab.press("escape")
+    }
+  }
+}
+
+fn try_to_pin(tab: BrowserTab, edit model: Model, way: WayToPin, card: Int, place: Cell) {
+  Log.line("{way.name} (card {card}, column {place.x})")
+  match way {
+    :click => if model.mouse is not none {
+      click_here(tab)
+      model.pin()
+    }
+    :drag => {
+      tab.hover(card_at(card))
+      tab.pointer_down()
+      aim(tab, place.x, place.y)
+      tab.pointer_up()
+      model.mouse = none
+      model.pick(card, grid.center)
+      model.move_mouse(place)
+      model.pin()
+    }
+    :enter => {
+      tab.press_in(sun(), "enter")
+      model.pin()
+    }
+    :click_pin => {
+      tab.hover("Pin")
+      click_here(tab)
+      model.mouse = none
+      if model.allows_pin_button() { model.pin() }
+    }
+    :tap_pin => if model.allows_pin_button() {
+      tab.tap("Pin")
+      model.pin()
+    }
+  }
+}
+
+fn expect_model(tab: BrowserTab, model: Model) {
+  var gains = List<Text>()
+  if model.held is some(piece) {
+    for outlook in [model.playing.present_outlook(:you), model.playing.outlook(:you)] {
+      gains.push(words.average_gain(outlook.gain(piece), outlook.endings.size))
+    }
+  }
+
+  expect tab.texts(css(".gain b")) == gains
+  expect tab.is_enabled("Pin") == model.allows_pin_button()
+  expect steps.pinned(tab) == model.playing.draft.pieces.you
+}
+
+fn any_of<T: Copy>(edit dice: random.Rng, choices: [T]) -> T { choices[dice.below(choices.size)] }
+
+test "with any mix of mouse, keys and fingers, a cutout can be aimed, and is pinned as shown" {
+  set_time_limit(5m)
+  var dice = random.new(each(0..12))
+  tab = steps.open_game()
+  tab.set_reduced_motion(true)
+  var model = Model { playing: Game(Setup { deal: 3, request: :hare, skill: :novices }) }
+  for _ in 0..7 {
+    for _ in 0..7 {
+      chosen = any_of(edit dice, Act.all)
+      act(tab, edit model, chosen, dice.below(2), any_of(edit dice, places))
+      expect_model(tab, model)
+    }
+
+    way = any_of(edit dice, WayToPin.all)
+    try_to_pin(tab, edit model, way, dice.below(2), any_of(edit dice, places))
+    expect_model(tab, model)
+  }
+}
