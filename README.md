@@ -9,12 +9,6 @@ teapot, while the moon eats the sun. A game has eight rounds, and takes a few mi
 
 It's written in Stet, whose pages are experimental. It has only been tried in Chromium.
 
-## A question for the owner
-
-Should a click pin a cutout under the mouse, or where it's shown? It now goes under the mouse. The
-two differ if you pick or move it by keys, and then click without moving the mouse, so it can earn
-something other than the gain that was shown. Enter and Pin always pin it where it's shown.
-
 ## Playing
 
 Pick a card, and click your sun to pin it. With a finger, or a pen on a tablet, slide on the sun and
@@ -28,6 +22,20 @@ and the same moon. If the link can't be copied, it's shown in a field.
 A game outlasts a reload of its tab, and a friend's link asks before it replaces an unfinished one.
 Each request keeps one to three stars, for the hardest rivals that you've won against. If a win can't
 be saved, the page says so, and tries again whenever you begin a game, pin or leave in that tab.
+
+## Aiming
+
+Here "the sun" is the whole square of your grid, and "the mouse" includes a pen that pins as a mouse
+does. However you pin, the piece is the cutout that was shown, in the place and pose in which it was
+shown. With any mix of mouse, keys and fingers, you can always aim a held cutout and pin it.
+
+- **A click** on the sun pins the cutout where it's shown, which needn't be under the mouse.
+- **The mouse** carries the cutout when it comes onto the sun or moves into another cell. Movement
+  within one cell doesn't, so a tremble doesn't undo the arrow keys. Nor does a finger's tremble, or a
+  dialog that opens and closes over a resting mouse.
+- **A new cutout** appears under the mouse, if you pick it by its number while the mouse is on the
+  sun, and otherwise in the middle. A finger's last touch doesn't count as a mouse. One that replaces
+  a held cutout takes its place.
 
 ## The rules
 
@@ -99,6 +107,8 @@ These have no claims:
   the mouse, touch and keys, windows from 320 by 200 up, and which notes are struck. Its tests read
   back the figures that it shows, and from the canvas's pixels, dots and rows of cells of each
   request.
+- The rules of aiming. Games with a random mix of mouse, keys and fingers are compared with a plain
+  model after every step.
 
 Two things are checked as the page runs, and would end that event with a panic: that the cutout you
 pin is on offer, and that a round whose score is asked for has been played.

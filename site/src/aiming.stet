@@ -1,14 +1,25 @@
-// Placing the held cutout with a pointer. A mouse carries it, and pins it where the button is let
+// Placing the held cutout with a pointer. A mouse carries it, and pins it when the button is let
 // go. A finger would hide it, so a finger slides it from a distance, and never pins it.
+import page
 import ./grid { Cell }
 import ./session
 
 // A point on the grid, measured in cells.
 data Spot { x: F64, y: F64 }
 
-data Slide { finger: Int, from: Spot, pin: Cell, has_moved: Bool = false }
+data Slide {
+  finger: Int,
+  from: Spot,
+  pin: Cell,
+  shift: (Int, Int) = (0, 0),
+  has_moved: Bool = false,
+}
 
 var is_pressed = false
+
+// The mouse's latest event, while it's on the sun. This isn't a cell, since a scroll or a resize
+// can move the sun under it.
+var mouse: PointerEvent? = none
 
 // A press on a card counts too, which lets a cutout be dragged straight from the pack.
 pub fn press() { @is_pressed = true }
@@ -40,17 +51,39 @@ fn acts_as_finger(event: PointerEvent, is_touch_screen: Bool) -> Bool {
   event.touch or (event.pen and is_touch_screen)
 }
 
-fn spot_of(event: PointerEvent) -> Spot {
-  Spot { x: event.x / event.width * F64(grid.side), y: event.y / event.height * F64(grid.side) }
+// Measures from where the sun is now, if it's showing, whichever element heard the event.
+fn spot_of(event: PointerEvent) -> Spot? {
+  sun = try page.rect("#sun")
+  Spot {
+    x: (event.client_x - sun.x) / sun.width * F64(grid.side),
+    y: (event.client_y - sun.y) / sun.height * F64(grid.side),
+  }
 }
 
 fn cell_under(event: PointerEvent) -> Cell? {
-  spot = spot_of(event)
+  spot = try spot_of(event)
   grid.cell_at(spot.x.floor().to_int_clamped(), spot.y.floor().to_int_clamped())
 }
 
-fn carry_to(event: PointerEvent) {
-  if cell_under(event) is some(cell) { session.aim(cell) }
+pub fn cell_under_mouse() -> Cell? { cell_under(try @mouse) }
+
+// Only a new cell carries the cutout, so that a tremble doesn't undo the arrow keys.
+fn follow_mouse(event: PointerEvent) {
+  if is_finger(event) { return }
+  cell = cell_under(event) else return lose_mouse(event)
+  if cell_under_mouse() != cell { session.aim(cell) }
+  @mouse = event
+}
+
+// Hears of the mouse when it's over something other than the sun. It's still on the sun if a dialog
+// has only opened over it, so that closing the dialog doesn't move the cutout.
+pub fn watch_mouse(event: PointerEvent) {
+  cell = cell_under(event)
+  if cell is none or cell != cell_under_mouse() { lose_mouse(event) }
+}
+
+pub fn lose_mouse(event: PointerEvent) {
+  if not is_finger(event) { @mouse = none }
 }
 
 // This lies over your sun.
@@ -62,17 +95,19 @@ pub view AimingPad() {
     piece = session.held else return
     if not is_finger(event) {
       @is_pressed = event.button == 0 and not event.ctrl
-    } else if @slide is none {
-      @slide = Slide { finger: event.id, from: spot_of(event), pin: piece.pin }
+    } else if @slide is none and spot_of(event) is some(from) {
+      @slide = Slide { finger: event.id, from, pin: piece.pin }
     }
   }
 
   fn slide_to(event: PointerEvent) {
     if edit @slide is some(slide) and slide.finger == event.id {
-      spot = spot_of(event)
+      spot = spot_of(event) else return
       across = (spot.x - slide.from.x).round().to_int_clamped()
       down = (spot.y - slide.from.y).round().to_int_clamped()
-      if across != 0 or down != 0 { slide.has_moved = true }
+      if slide.shift == (across, down) { return }
+      slide.shift = (across, down)
+      slide.has_moved = true
       session.aim(grid.nearest_cell(slide.pin.x + across, slide.pin.y + down))
     }
   }
@@ -83,10 +118,11 @@ pub view AimingPad() {
   }
 
   fn finish(event: PointerEvent) {
+    cell = cell_under(event)
     if is_finger(event) {
-      if end_slide(event) is some(ended) and not ended.has_moved { carry_to(event) }
-    } else if @is_pressed and cell_under(event) is some(cell) {
-      session.aim(cell)
+      ended = end_slide(event) else return
+      if not ended.has_moved and cell is some(tapped) { session.aim(tapped) }
+    } else if @is_pressed and cell is not none {
       session.pin()
     }
   }
@@ -99,7 +135,9 @@ pub view AimingPad() {
     on.keydown.enter={if not event.repeat { session.pin() }}
     class.is-holding={session.held is not none}
     on.pointerdown={begin(event)}
-    on.pointermove={if is_finger(event) { slide_to(event) } else { carry_to(event) }}
+    on.pointerenter={follow_mouse(event)}
+    on.pointermove={if is_finger(event) { slide_to(event) } else { follow_mouse(event) }}
+    on.pointerleave={watch_mouse(event)}
     on.pointerup={finish(event)}
     on.pointercancel={_ = end_slide(event)}
     on.contextmenu.prevent={if @slide is none { session.turn() }}

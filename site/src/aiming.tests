@@ -1,4 +1,4 @@
-import test_tabs { BrowserTab, css, wait }
+import test_tabs { BrowserTab, css, role, wait }
 import ./steps { aim, click_here, open_game, pixels, plaque, round, sun, tremble }
 
 with test_tabs
@@ -177,4 +177,59 @@ test "once the mouse has left the sun, a cutout that's picked by its number appe
   expect gain(tab) == "+23"
   tab.click("Pin")
   expect plaque(tab, "you") == "You 23 25 matched − 2 spilled"
+}
+
+test "a finger's last touch doesn't count as a mouse" {
+  tab = open_game()
+  tab.finger_down(sun(), pixels(tab, 11), pixels(tab, 15))
+  if each(true, false) { tab.finger_up() }
+  tab.press("1")
+  expect gain(tab) == "+23"
+}
+
+test "as a dialog closes, the mouse takes the cutout only if it has moved meanwhile" {
+  tab = open_nudged_fan()
+  (square, x, y) = (tab.bounding_box(sun()), pixels(tab, 18), pixels(tab, 15))
+  tab.press_in("How to play", "enter")
+  wait(1s)
+  has_moved = each(false, true)
+  if has_moved { tab.hover("On with the show") }
+  rules = tab.bounding_box(role(:dialog))
+  tab.point_at(role(:dialog), square.x + x + 1.0 - rules.x, square.y + y - rules.y)
+  tab.press("escape")
+  tremble(tab, 18, 15)
+  expect gain(tab) == if has_moved { "+2" } else { "+30" }
+}
+
+test "a pick finds the cell that's under the mouse now, after the window has changed" {
+  tab = open_game()
+  tab.resize(1280, 800)
+  aim(tab, 13, 15)
+
+  // A wider window moves the sun two cells to the right.
+  tab.resize(1400, 800)
+  tab.press("1")
+  expect gain(tab) == "+27"
+}
+
+test "in the next game, a pick appears under the mouse only if that's still on the sun" {
+  tab = open_game()
+  aim(tab, 11, 15)
+  tab.press_in("Leave the game", "enter")
+  tab.press_in("Leave", "enter")
+  has_moved = each(false, true)
+  if has_moved { tab.hover("Mute") }
+  tab.press_in("Begin the eclipse", "enter")
+  tab.press("1")
+  tab.press("enter")
+  expect steps.pinned(tab)[0].pin == if has_moved { grid.center } else { Cell { x: 11, y: 15 } }
+}
+
+test "a finger that trembles on the sun doesn't undo the arrow keys either" {
+  tab = open_game()
+  tab.tap("Fan")
+  tab.finger_down(sun(), pixels(tab, 5), pixels(tab, 19))
+  for key in "left down down down".words() { tab.press(key) }
+  tab.finger_move(sun(), pixels(tab, 5) + 3.0, pixels(tab, 19))
+  expect gain(tab) == "+30"
 }

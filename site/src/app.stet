@@ -29,7 +29,12 @@ with Copier = BrowserCopier {}
 with Gong = BrowserGong {}
 
 view Page() {
-  <main class="dark" on.keydown={keys.press(event)}>
+  <main
+    class="dark"
+    on.keydown={keys.press(event)}
+    on.pointermove={aiming.watch_mouse(event)}
+    on.pointerleave={aiming.lose_mouse(event)}
+  >
     <Toolbar/>
     if session.current is some(playing) { <Performance playing={playing}/> } else { <Menu/> }
     <dialog.ConfirmDialog/>

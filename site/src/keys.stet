@@ -2,6 +2,7 @@
 import widgets/shortcuts { Command }
 import ./aiming
 import ./cutouts { Cutout }
+import ./grid
 import ./session
 
 pub type Action = hold(Cutout) | nudge(across: Int, down: Int) | turn | flip | put_back
@@ -30,7 +31,7 @@ fn commands() -> List<Command<Action>> {
 pub fn press(event: KeyEvent) {
   wanted = @listener.press(event, commands()) else return
   match wanted {
-    :hold(cutout) => session.hold(cutout)
+    :hold(cutout) => session.hold(cutout, first_place: aiming.cell_under_mouse() else grid.center)
     :nudge(across, down) => session.nudge(across, down)
     :turn => session.turn()
     :flip => session.flip()

@@ -51,8 +51,8 @@ pub fn leave() {
 }
 
 // A new cutout takes the place of the one that was held, so the two are easy to compare.
-pub fn hold(cutout: Cutout) {
-  if @held?.cutout != cutout { @held = Piece { cutout, pin: @held?.pin else grid.center } }
+pub fn hold(cutout: Cutout, first_place: Cell = grid.center) {
+  if @held?.cutout != cutout { @held = Piece { cutout, pin: @held?.pin else first_place } }
 }
 
 pub fn put_back() { @held = none }
