@@ -233,3 +233,38 @@ test "a finger that trembles on the sun doesn't undo the arrow keys either" {
   tab.finger_move(sun(), pixels(tab, 5) + 3.0, pixels(tab, 19))
   expect gain(tab) == "+30"
 }
+
+// Aims the Fan by mouse, which then carries it to the sun's edge on the way to Pin.
+fn open_stranded_fan() -> BrowserTab {
+  tab = open_game()
+  tab.click("Fan")
+  aim(tab, 11, 15)
+  aim(tab, 24, 15)
+  tab.hover("Pin")
+  tab
+}
+
+test "Pin refuses a cutout that the mouse left at the edge, until an arrow key moves it" {
+  tab = open_stranded_fan()
+  click_here(tab)
+  expect round(tab) == "Round 1 of 8" and tab.is_disabled("Pin")
+  for _ in 0..4 {
+    tab.click("Turn")
+    expect tab.is_disabled("Pin")
+  }
+
+  tab.press("left")
+  expect gain(tab) == "−21" and tab.is_enabled("Pin")
+  tab.click("Pin")
+  expect tab.texts(css(".you .score")) == ["−21"]
+}
+
+test "a finger can aim and pin a cutout that the mouse left at the edge" {
+  tab = open_stranded_fan()
+  expect tab.is_disabled("Pin")
+  tab.finger_down(sun(), pixels(tab, 11), pixels(tab, 15))
+  tab.finger_up()
+  expect gain(tab) == "+30"
+  tab.tap("Pin")
+  expect plaque(tab, "you") == "You 30 30 matched − 0 spilled"
+}
