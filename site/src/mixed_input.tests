@@ -29,27 +29,41 @@ type WayToPin = click | drag | enter | click_pin | tap_pin
 // There are few, so that the mouse often comes back to where it was.
 const places: List<Cell> = [Cell { x: 11, y: 15 }, Cell { x: 18, y: 15 }, Cell { x: 24, y: 15 }]
 
-data Model { playing: Game, held: Piece? = none, mouse: Cell? = none }
+// What last put the held cutout in its place.
+type Mover = pick | mouse | keys | finger
+
+data Model { playing: Game, held: Piece? = none, mover: Mover = :pick, mouse: Cell? = none }
+
+// This is the game that steps.open_game begins.
+fn Model.new() -> Model {
+  Model { playing: Game(Setup { deal: 3, request: :hare, skill: :novices }) }
+}
 
 fn Model.pick(edit self, card: Int, if_empty: Cell) {
   cutout = @playing.draft.packs.you[card]
+  if @held is none { @mover = :pick }
   if @held?.cutout != cutout { @held = Piece { cutout, pin: @held?.pin else if_empty } }
 }
 
-fn Model.put(edit self, place: Cell) {
+fn Model.put(edit self, place: Cell, mover: Mover) {
+  @mover = mover
   if edit @held is some(piece) { piece.pin = place }
 }
 
 fn Model.move_mouse(edit self, place: Cell) {
-  if @mouse != place { @put(place) }
+  if @mouse != place { @put(place, :mouse) }
   @mouse = place
 }
 
-fn Model.shift_right(edit self) {
-  if @held is some(piece) { @put(Cell { x: min(piece.pin.x + 1, 24), y: piece.pin.y }) }
+fn Model.shift_right(edit self, mover: Mover) {
+  if @held is some(piece) {
+    @put(Cell { x: min(piece.pin.x + 1, 24), y: piece.pin.y }, mover)
+  }
 }
 
-fn Model.allows_pin_button(self) -> Bool { @held is not none }
+fn Model.allows_pin_button(self) -> Bool {
+  @held is not none and (@mouse is not none or @mover != :mouse)
+}
 
 fn Model.pin(edit self) {
   if @held.take() is some(piece) { @playing.play(piece) }
@@ -84,7 +98,7 @@ fn act(tab: BrowserTab, edit model: Model, chosen: Act, card: Int, place: Cell) 
     }
     :arrow => {
       tab.press("right")
-      model.shift_right()
+      model.shift_right(:keys)
     }
     :turn => {
       tab.press("r")
@@ -101,13 +115,13 @@ fn act(tab: BrowserTab, edit model: Model, chosen: Act, card: Int, place: Cell) 
     :tap => {
       tab.finger_down(sun(), pixels(tab, place.x), pixels(tab, place.y))
       tab.finger_up()
-      model.put(place)
+      model.put(place, :finger)
     }
     :slide => {
       tab.finger_down(sun(), pixels(tab, 5), pixels(tab, 20))
       tab.finger_move(sun(), pixels(tab, 6), pixels(tab, 20))
       tab.finger_up()
-      model.shift_right()
+      model.shift_right(:finger)
     }
     :read_rules => {
       tab.press_in("How to play", "enter")
@@ -170,7 +184,7 @@ test "with any mix of mouse, keys and fingers, a cutout can be aimed, and is pin
   var dice = random.new(each(0..12))
   tab = steps.open_game()
   tab.set_reduced_motion(true)
-  var model = Model { playing: Game(Setup { deal: 3, request: :hare, skill: :novices }) }
+  var model = Model()
   for _ in 0..7 {
     for _ in 0..7 {
       chosen = any_of(edit dice, Act.all)
@@ -182,4 +196,32 @@ test "with any mix of mouse, keys and fingers, a cutout can be aimed, and is pin
     try_to_pin(tab, edit model, way, dice.below(2), any_of(edit dice, places))
     expect_model(tab, model)
   }
+}
+
+fn expect_acts(tab: BrowserTab, edit model: Model, acts: [Act], card: Int) {
+  for chosen in acts {
+    act(tab, edit model, chosen, card, Cell { x: 24, y: 15 })
+    expect_model(tab, model)
+  }
+}
+
+test "whatever follows the mouse's visit to the edge, Pin refuses just what the mouse left there" {
+  set_time_limit(5m)
+  starts: List<List<Act>> = [[:number, :point], [:number, :point, :move_away], [:point, :number]]
+  start = starts[each(0..3)]
+  tab = steps.open_game()
+  var model = Model()
+  for next in Act.all {
+    expect_acts(tab, edit model, start, 0)
+    expect_acts(tab, edit model, [next, :move_away, :put_back], 1)
+  }
+}
+
+test "a cutout that the mouse left at the edge can still be pinned by Enter, or by a drag" {
+  tab = steps.open_game()
+  var model = Model()
+  expect_acts(tab, edit model, [:click_card, :point, :move_away], 0)
+  try_to_pin(tab, edit model, each(WayToPin.enter, :drag), 0, places[0])
+  expect_model(tab, model)
+  expect steps.round(tab) == "Round 2 of 8"
 }
