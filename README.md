@@ -36,6 +36,10 @@ shown. With any mix of mouse, keys and fingers, you can always aim a held cutout
 - **A new cutout** appears under the mouse, if you pick it by its number while the mouse is on the
   sun, and otherwise in the middle. A finger's last touch doesn't count as a mouse. One that replaces
   a held cutout takes its place.
+- **Pin** is disabled while the mouse is off the sun, if the mouse was what last put the cutout in its
+  place. Turning, flipping or swapping it doesn't change that. An arrow key, a finger's tap or slide,
+  or the mouse's return enables Pin again, and Enter and dragging a card pin regardless. A cutout
+  that's newly picked into an empty hand can be pinned by Pin, even if it appeared under the mouse.
 
 ## The rules
 

@@ -21,6 +21,10 @@ var is_pressed = false
 // can move the sun under it.
 var mouse: PointerEvent? = none
 
+// A mouse that's on its way to Pin carries the cutout to the edge, where it may not be wanted.
+pub live allows_pin_button =
+  session.held is not none and not (session.was_carried and @mouse is none)
+
 // A press on a card counts too, which lets a cutout be dragged straight from the pack.
 pub fn press() { @is_pressed = true }
 
@@ -71,7 +75,7 @@ pub fn cell_under_mouse() -> Cell? { cell_under(try @mouse) }
 fn follow_mouse(event: PointerEvent) {
   if is_finger(event) { return }
   cell = cell_under(event) else return lose_mouse(event)
-  if cell_under_mouse() != cell { session.aim(cell) }
+  if cell_under_mouse() != cell { session.aim(cell, is_by_mouse: true) }
   @mouse = event
 }
 

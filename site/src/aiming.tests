@@ -268,3 +268,22 @@ test "a finger can aim and pin a cutout that the mouse left at the edge" {
   tab.tap("Pin")
   expect plaque(tab, "you") == "You 30 30 matched − 0 spilled"
 }
+
+test "the keys still work after Pin is disabled while it has the focus" {
+  tab = open_game()
+  tab.click("Fan")
+  aim(tab, 12, 15)
+  tab.focus("Pin")
+  tab.hover("Mute")
+  expect tab.is_disabled("Pin")
+  tab.press("left")
+  tab.press("enter")
+  expect plaque(tab, "you") == "You 30 30 matched − 0 spilled"
+}
+
+test "Enter still pins after Pin has refused" {
+  tab = open_stranded_fan()
+  click_here(tab)
+  tab.press("enter")
+  expect plaque(tab, "you") == "You −16 0 matched − 16 spilled"
+}

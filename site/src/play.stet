@@ -88,7 +88,13 @@ view Tools() {
       // This icon is named for its mirror's line.
       <Icon name={icons.flip_vertical_2}/>"Flip"
     </button>
-    <button class="primary" disabled={@is_empty_handed} on.click={session.pin()}>
+    // Even a refused press takes the focus from the sun, which needs it back for Enter.
+    <button
+      class="primary"
+      disabled={not aiming.allows_pin_button}
+      on.pointerup={if not aiming.allows_pin_button { aiming.focus() }}
+      on.click={session.pin()}
+    >
       <Icon name={icons.pin}/>"Pin"
     </button>
   </div>

@@ -10,6 +10,9 @@ import ./sound
 pub var current: Game? = if links.challenge is none { saving.resume() } else { none }
 pub var held: Piece? = none
 
+// Whether the mouse was what last put the held cutout in its place.
+pub var was_carried = false
+
 // The cutout that's left in the last pack can't be picked.
 pub live on_offer: List<Cutout> = if @current is some(playing) and not playing.draft.is_over() {
   playing.draft.packs.you
@@ -52,13 +55,17 @@ pub fn leave() {
 
 // A new cutout takes the place of the one that was held, so the two are easy to compare.
 pub fn hold(cutout: Cutout, first_place: Cell = grid.center) {
+  if @held is none { @was_carried = false }
   if @held?.cutout != cutout { @held = Piece { cutout, pin: @held?.pin else first_place } }
 }
 
 pub fn put_back() { @held = none }
 
-pub fn aim(pin: Cell) {
-  if edit @held is some(piece) { piece.pin = pin }
+pub fn aim(pin: Cell, is_by_mouse: Bool = false) {
+  if edit @held is some(piece) {
+    piece.pin = pin
+    @was_carried = is_by_mouse
+  }
 }
 
 pub fn nudge(across: Int, down: Int) {
