@@ -1,4 +1,6 @@
-import test_tabs { BrowserTab, css, wait }
+import test_tabs { BrowserTab, css, open_tab, wait }
+import ./requests { Request }
+import ./rivals { Skill }
 import ./steps { teapot_tie }
 
 with test_tabs
@@ -36,5 +38,39 @@ test "a friend's link offers its own request and rivals, until you stay with you
   tab.click("Begin the eclipse")
   tab.click("Stay")
   leave(tab)
+  expect chosen(tab) == ["Teapot", "Masters"]
+}
+
+type Detour = nothing | reload_game | reload_menu | decline_link | fill_storage
+
+test "game after game, whatever comes between, the menu offers the one that this tab just left" {
+  set_time_limit(5m)
+  detour = each(Detour.nothing, :reload_game, :reload_menu, :decline_link, :fill_storage)
+  tab = open_tab("/")
+  tab.set_frame_rate(1)
+  games: List<(Request, Skill)> = [(:teapot, :novices), (:hare, :masters), (:ship, :apprentices)]
+  for (request, skill) in games {
+    tab.click(request.title)
+    tab.click(skill.title)
+    tab.press_in("Begin the eclipse", "enter")
+    match detour {
+      :reload_game => tab.reload()
+      :decline_link => {
+        tab.visit("/?deal=40&request=ship&rivals=masters")
+        expect chosen(tab) == ["Ship", "Masters"]
+        tab.click("Begin the eclipse")
+        tab.click("Stay")
+      }
+      :fill_storage => tab.set_storage_full(true)
+      :nothing | :reload_menu => {}
+    }
+
+    leave(tab)
+    if detour == :reload_menu { tab.reload() }
+    expect chosen(tab) == ["{request.title}", "{skill.title}"]
+  }
+
+  expect chosen(open_tab("/")) == ["Hare", "Novices"]
+  tab.visit("/?deal=40&request=teapot&rivals=masters")
   expect chosen(tab) == ["Teapot", "Masters"]
 }
