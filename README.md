@@ -23,6 +23,10 @@ A game outlasts a reload of its tab, and a friend's link asks before it replaces
 Each request keeps one to three stars, for the hardest rivals that you've won against. If a win can't
 be saved, the page says so, and tries again whenever you begin a game, pin or leave in that tab.
 
+After Play again or Leave, the menu offers the request and rivals of the game that you've just come
+from, even if you reload in that game or on the menu. A friend's link offers its own, and a new tab
+offers Hare and Novices.
+
 ## Aiming
 
 Here "the sun" is the whole square of your grid, and "the mouse" includes a pen that pins as a mouse
@@ -106,6 +110,7 @@ The proofs take these as they're defined:
 These have no claims:
 
 - That deals vary.
+- Which request and rivals the menu offers.
 - The page: that the menu and a link start the game that they name, that a friend's link names the
   game that was played, and that games and wins are saved and read back, from several tabs too. Also
   the mouse, touch and keys, windows from 320 by 200 up, and which notes are struck. Its tests read

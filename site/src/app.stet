@@ -17,7 +17,7 @@ import ./theater { Theater }
 import ./toolbar { Toolbar }
 
 // An unfinished game is forgotten, or replaced by a new one, only if you've agreed to leave it.
-claim before saving.forget_game() {
+claim before saving.forget_game(_) {
   session.has_unfinished_game returned false or dialog.confirm returned true
 }
 

@@ -13,13 +13,12 @@ import ./thumbnail { Thumbnail }
 // This deal's moon leaves plenty of each silhouette in the light.
 const rehearsed_deal = 3
 
-var request = links.challenge?.request else Request.hare
-var skill = links.challenge?.skill else Skill.novices
+live offered = links.challenge else saving.last_setup()
 
-fn begin() {
+fn begin(request: Request, skill: Skill) {
   if await session.may_leave() {
     deal = links.challenge?.deal else (1 + Random.below(game.last_deal))
-    session.start(Setup { deal, request: @request, skill: @skill })
+    session.start(Setup { deal, request, skill })
   } else {
     session.resume()
   }
@@ -29,15 +28,18 @@ fn begin() {
 }
 
 pub view Menu() {
-  <div class="sky"><Rehearsal key={@request}/></div>
-  <form class="panel menu" on.submit={await begin()}>
+  var request = @offered?.request else Request.hare
+  var skill = @offered?.skill else Skill.novices
+
+  <div class="sky"><Rehearsal key={@request} request={@request}/></div>
+  <form class="panel menu" on.submit={await begin(@request, @skill)}>
     <h1>"Shadows " <br/> <small>"for the"</small> " Eclipse"</h1>
     <p>
       "Keep one cutout, pin it against the sun, and pass the rest. After eight rounds, the best "
       "shadow wins. But only the part that the moon has spared will count."
     </p>
-    <RequestChoice/>
-    <SkillChoice/>
+    <RequestChoice request={edit @request}/>
+    <SkillChoice skill={edit @skill}/>
     if links.challenge is some(challenge) {
       <p class="challenge">"You've been challenged to deal {challenge.deal}."</p>
     }
@@ -45,9 +47,8 @@ pub view Menu() {
   </form>
 }
 
-view Rehearsal() {
-  live rehearsal =
-    game.rehearsal(Setup { deal: rehearsed_deal, request: @request, skill: :apprentices })
+view Rehearsal(request: Request) {
+  live rehearsal = game.rehearsal(Setup { deal: rehearsed_deal, request, skill: :apprentices })
   var step: eclipse.Step = 0
 
   task perform {
@@ -60,7 +61,7 @@ view Rehearsal() {
   <Theater shown={@rehearsal} step={@step}/>
 }
 
-view RequestChoice() {
+view RequestChoice(edit request: Request) {
   <div role="group" aria-labelledby="request-label">
     <h2 class="eyebrow" id="request-label">"The crowd asks for a"</h2>
     <div class="cards">
@@ -93,7 +94,7 @@ view Stars(choice: Request) {
   </span>
 }
 
-view SkillChoice() {
+view SkillChoice(edit skill: Skill) {
   <div role="group" aria-labelledby="skill-label">
     <h2 class="eyebrow" id="skill-label">"Your rivals are"</h2>
     <div class="segmented">

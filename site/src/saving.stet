@@ -1,4 +1,4 @@
-// What outlasts a reload: this tab's game, and the wins from every tab.
+// What outlasts a reload: this tab's game or its last one's setup, and the wins from every tab.
 import json { Json }
 import storage
 import ./cutouts { Piece }
@@ -7,7 +7,7 @@ import ./requests { Request }
 import ./wins
 
 // Only your own moves are saved. They're played again through the rules, so no save can break one.
-data SavedGame { setup: Setup? = none, pieces: List<Piece> = [] }
+data SavedGame { setup: Setup? = none, pieces: List<Piece> = [], last_setup: Setup? = none }
 SavedGame is Json
 
 live saved_game = storage.slot("game", SavedGame {}, area: :tab)
@@ -22,8 +22,9 @@ pub fn save(playing: Game) {
   retry_wins()
 }
 
-pub fn forget_game() {
-  @saved_game.set(SavedGame {})
+// Its setup is kept for the menu.
+pub fn forget_game(setup: Setup) {
+  @saved_game.set(SavedGame { last_setup: setup })
   retry_wins()
 }
 
@@ -39,5 +40,7 @@ fn retry_wins() {
 pub fn resume() -> Game? {
   game.replay(try @saved_game.value.setup, @saved_game.value.pieces)
 }
+
+pub fn last_setup() -> Setup? { @saved_game.value.last_setup }
 
 pub fn stars(request: Request) -> Int { @record.value.stars(request) }

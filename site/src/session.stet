@@ -47,8 +47,9 @@ pub fn start(setup: Setup) {
 }
 
 pub fn leave() {
+  setup = @current?.setup else return
   if not await may_leave() { return }
-  saving.forget_game()
+  saving.forget_game(setup)
   @current = none
   @held = none
 }
