@@ -287,3 +287,13 @@ test "Enter still pins after Pin has refused" {
   tab.press("enter")
   expect plaque(tab, "you") == "You −16 0 matched − 16 spilled"
 }
+
+test "a mouse that hasn't stirred since a reload pins the cutout where it's shown" {
+  tab = open_game()
+  aim(tab, 11, 15)
+  tab.reload()
+  tab.press("1")
+  shown = gain(tab)
+  click_here(tab)
+  expect "+{tab.texts(css(".you .score"))[0]}" == shown
+}
