@@ -45,6 +45,10 @@ shown. With any mix of mouse, keys and fingers, you can always aim a held cutout
   or the mouse's return enables Pin again, and Enter and dragging a card pin regardless. A cutout
   that's newly picked into an empty hand can be pinned by Pin, even if it appeared under the mouse.
 
+After a reload, a browser may not say where the mouse is until it's moved or pressed. Until then it
+counts as off the sun. A pen that doesn't hover comes onto the sun as it lands, and carries the
+cutout there.
+
 ## The rules
 
 - **The draft.** There are three packs of nine different cutouts. Everyone pins one at the same

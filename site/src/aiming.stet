@@ -1,5 +1,6 @@
 // Placing the held cutout with a pointer. A mouse carries it, and pins it when the button is let
 // go. A finger would hide it, so a finger slides it from a distance, and never pins it.
+import browser
 import page
 import ./grid { Cell }
 import ./session
@@ -95,7 +96,15 @@ pub view AimingPad() {
   // Only the pad hears a finger lift, so a slide mustn't outlast it.
   var slide: Slide? = none
 
+  // After a reload, a resting mouse may seem to enter only as it's pressed, which mustn't move the
+  // cutout. But that's the only way in which a pen that can't hover comes onto the sun.
+  fn enter(event: PointerEvent) {
+    buttons = browser.event_of(event.handle)?.as<MouseEvent>()?.buttons
+    if event.pen or buttons == 0 { follow_mouse(event) }
+  }
+
   fn begin(event: PointerEvent) {
+    if not is_finger(event) { @mouse = event }
     piece = session.held else return
     if not is_finger(event) {
       @is_pressed = event.button == 0 and not event.ctrl
@@ -139,7 +148,7 @@ pub view AimingPad() {
     on.keydown.enter={if not event.repeat { session.pin() }}
     class.is-holding={session.held is not none}
     on.pointerdown={begin(event)}
-    on.pointerenter={follow_mouse(event)}
+    on.pointerenter={enter(event)}
     on.pointermove={if is_finger(event) { slide_to(event) } else { follow_mouse(event) }}
     on.pointerleave={watch_mouse(event)}
     on.pointerup={finish(event)}
