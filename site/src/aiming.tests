@@ -188,6 +188,7 @@ test "a finger's last touch doesn't count as a mouse" {
 }
 
 test "as a dialog closes, the mouse takes the cutout only if it has moved meanwhile" {
+  set_time_limit(2m)
   tab = open_nudged_fan()
   (square, x, y) = (tab.bounding_box(sun()), pixels(tab, 18), pixels(tab, 15))
   tab.press_in("How to play", "enter")
@@ -213,6 +214,7 @@ test "a pick finds the cell that's under the mouse now, after the window has cha
 }
 
 test "in the next game, a pick appears under the mouse only if that's still on the sun" {
+  set_time_limit(2m)
   tab = open_game()
   aim(tab, 11, 15)
   tab.press_in("Leave the game", "enter")

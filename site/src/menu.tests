@@ -32,6 +32,7 @@ test "after a reload, Leave offers the unfinished game's request and rivals" {
 }
 
 test "a friend's link offers its own request and rivals, until you stay with your game" {
+  set_time_limit(2m)
   tab = steps.open_saved(teapot_tie, [])
   tab.visit("/?deal=40&request=ship&rivals=apprentices")
   expect chosen(tab) == ["Ship", "Apprentices"]

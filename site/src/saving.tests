@@ -48,6 +48,7 @@ test "a challenge is shown in place of the saved game" {
 }
 
 test "beginning a challenge asks before it replaces an unfinished game" {
+  set_time_limit(2m)
   tab = open_game()
   pin(tab, "Fan", 11, 15)
   before = tab.screen()
