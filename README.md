@@ -27,6 +27,42 @@ After Play again or Leave, the menu offers the request and rivals of the game th
 from, even if you reload in that game or on the menu. A friend's link offers its own, and a new tab
 offers Hare and Novices.
 
+## Learning from a game
+
+**Expected scores.** In play and in the replay, each plaque gives the final score of the pieces so
+far, averaged over the endings that were then possible. It's exact, in quarters, and is left out
+after round 8.
+
+**Notes.** The results have a note for each round, and none shows during play.
+
+- A note gives your cutout and its expected gain, the best cutout and its gain, and the difference
+  that you missed. The best is what a master would have pinned from your pack, over your earlier
+  pieces, by that round's forecast. If yours gained as much, yours is the best.
+- The biggest miss is marked, the earliest on a tie. If you missed nothing, the page says so.
+- Two lines give the moon's luck: how each veer changed the expected score of your pieces, including
+  the one just pinned. Your eight gains and the two lucks add up to exactly your final score.
+- Choosing a note moves the replay to just before that pick, and makes your sun as large as it is in
+  play. Your piece is striped, with a solid edge, and the best has diamonds and a dashed edge. If
+  yours was best, it's shown alone. Moving the slider clears the choice.
+- On a phone the results scroll under the sky, so your sun stays in view.
+
+**Practice.** A chosen note offers Practice from here, which resumes just before that pick, with an
+empty hand and the same moon. The usual rules apply, and the rivals answer your new picks.
+
+- A practice never earns a star, and never changes your real game.
+- It's labeled Practice, and its results also give your real game's score. It has its own notes,
+  for all eight rounds. Practicing from one replaces the practice, and the real game stays the first.
+- Back to my game forgets the practice, and returns to the real game's results.
+- If a practice is unfinished, Back to my game, Leave and a friend's link ask first. Leave, Play
+  again and beginning a link's game forget both the practice and the real game.
+- Both outlast a reload. Old saves and links are real games. If the rules refuse a saved practice,
+  the real game opens without it.
+
+**Shadows only.** This switch in the results shows each lit cell of all three suns as plain shadow or
+plain sunlight, at any point of the replay. The ghosts of what's under the moon go too. Switching it
+on clears the chosen note, and choosing a note switches it off. Results always open on the final
+shadows, with the switch off and no note chosen, even after a reload or Back to my game.
+
 ## Aiming
 
 Here "the sun" is the whole square of your grid, and "the mouse" includes a pen that pins as a mouse
