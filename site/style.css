@@ -10,7 +10,7 @@
   --gold: #ffc861;
   --paper: #fff0c8;
   --serif: "Iowan Old Style", "Palatino Linotype", Palatino, Georgia, "Liberation Serif", serif;
-  --shortest-sky: 18rem;
+  --shortest-sky: 18.75rem;
   --font-heading: var(--serif);
 }
 

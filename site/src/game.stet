@@ -5,7 +5,7 @@ import ./cutouts { Cutout, Piece }
 import ./draft { Draft, Puppeteer, Refusal, Trio }
 import ./eclipse { Course, Step, rounds }
 import ./grid { Cell, Region }
-import ./outlook { Outlook }
+import ./outlook { Outlook, Quarters, expected_points, total_points }
 import ./requests { Request }
 import ./rivals { Skill }
 import ./scoring { Tally }
@@ -165,6 +165,19 @@ pub fn Game.tally(self, who: Puppeteer, step: Step) -> Tally {
 
   proof scoring.tally_counts_pieces(pieces, @shadow(who, step), request, light)
   scoring.tally(@shadow(who, step), @setup.request.silhouette(), @course.light(step))
+}
+
+// The final score of the pieces pinned by a step, averaged over the endings then possible.
+pub fn Game.expected_score(self, who: Puppeteer, step: Step) -> Quarters {
+  require step <= @draft.step
+  claim result * @course.endings(step).size
+    == 4 * total_points(
+      @draft.pieces.of(who)[..step],
+      @setup.request.silhouette(),
+      @course.endings(step),
+    )
+
+  expected_points(@draft.pieces.of(who)[..step], @setup.request.silhouette(), @course.endings(step))
 }
 
 // The part of a shadow that the moon has hidden.

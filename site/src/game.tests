@@ -34,6 +34,9 @@ test "scores and expected gains match a plain count in every round" {
     for who in Puppeteer.all {
       pieces = game.draft.pieces.of(who)
       expect game.score(who) == plain_score(pieces, request, game.course.light(step + 1))
+      endings = game.course.endings(step + 1)
+      expect game.expected_score(who, step + 1) * endings.size
+        == 4 * endings.sum(light => plain_score(pieces, request, light))
       expect before.outlook(who).gain(pieces[step]) == before.course.endings(step).sum(light => {
         plain_score(pieces, request, light) - plain_score(pieces[..step], request, light)
       })

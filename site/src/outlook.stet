@@ -3,6 +3,24 @@ import ./cutouts { Piece }
 import ./grid { Cell, Region }
 import ./scoring
 
+// An expected score or gain, counted in quarters of a point.
+pub type Quarters = Int
+
+// There are one, two or four endings, so the average is exact.
+pub fn average(total: Int, endings: Int) -> Quarters {
+  require endings is 1 | 2 | 4
+  claim result * endings == 4 * total
+
+  4 * total / endings
+}
+
+pub fn expected_points(pieces: [Piece], request: Region, endings: [Region]) -> Quarters {
+  claim result * endings.size == 4 * total_points(pieces, request, endings)
+
+  shadow = scoring.shadow_of(pieces)
+  average(endings.sum(light => scoring.tally(shadow, request, light).score()), endings.size)
+}
+
 // `endings` has the light that would be left by each course that the moon may still take.
 pub type Outlook {
   pub readonly shadow: Region,

@@ -1,13 +1,27 @@
 // Steps that the page tests share.
 import json { Json }
 import test_tabs { BrowserTab, css, open_tab }
-import ./cutouts { Piece }
+import ./cutouts { Cutout, Piece, Pose, QuarterTurns }
 import ./draft { Puppeteer }
 import ./game { Game, Setup }
+import ./grid { Cell, Coordinate }
 
 // If you play these as a rival would, you win the first and share the second with Moth.
 pub const ship_win = Setup { deal: 40, request: :ship, skill: :apprentices }
 pub const teapot_tie = Setup { deal: 999_999, request: :teapot, skill: :masters }
+
+pub const hare_game = Setup { deal: 3, request: :hare, skill: :novices }
+
+// In that game, these end 111, 103, 101.
+pub const winning_pieces: List<Piece> = [
+  piece_at(:wedge, 9, 5), piece_at(:fish, 14, 15), piece_at(:boot, 9, 19), piece_at(:bowl, 16, 11),
+  piece_at(:ribbon, 10, 16), piece_at(:comb, 3, 17), piece_at(:crescent, 16, 18),
+  piece_at(:key, 8, 18),
+]
+
+pub fn piece_at(cutout: Cutout, x: Coordinate, y: Coordinate, turns: QuarterTurns = 0) -> Piece {
+  Piece { cutout, pose: Pose { turns }, pin: Cell { x, y } }
+}
 
 // In deal 3, the moon comes from the north west, and veers left and then right.
 pub fn open_game() -> BrowserTab {
@@ -73,7 +87,19 @@ pub fn finish(setup: Setup) -> BrowserTab {
 
 pub fn round(tab: BrowserTab) -> Text { tab.texts(css("h1")).join("") }
 
-pub fn plaque(tab: BrowserTab, who: Str) -> Text { tab.texts(css(".{who} .plaque")).join("") }
+// A plaque's score, with the cells that make it up.
+pub fn plaque(tab: BrowserTab, who: Str) -> Text {
+  tab.texts(css(".{who} .plaque :is(h2, .tally)")).join(" ")
+}
+
+// These two give the figures for you, Vesper and Moth.
+pub fn scores(tab: BrowserTab) -> Text { figures(tab, "score") }
+
+pub fn expected_scores(tab: BrowserTab) -> Text { figures(tab, "expected").replace(" expected", "") }
+
+fn figures(tab: BrowserTab, class: Str) -> Text {
+  Puppeteer.all.flat_map(who => tab.texts(css(".{who.name} .{class}"))).join(", ")
+}
 
 data Save { pieces: List<Piece> }
 Save is Json

@@ -1,6 +1,6 @@
 /* A booth is a sun, a puppeteer who is a fifth as tall, and a plaque on the ground. */
 .theater {
-  --ground: 5.75rem;
+  --ground: 6.75rem;
   --tallest-sun: calc((100cqh - var(--ground) - 4.5rem) / 1.2);
   --sun: min(56cqw, var(--tallest-sun));
   position: absolute;
@@ -89,6 +89,7 @@
 .plaque h2 { margin: 0; font-size: 1.15rem; font-weight: 400; white-space: nowrap; }
 .plaque p { margin: 0; color: var(--muted-foreground); font-size: 0.8rem; }
 .plaque span { white-space: nowrap; }
+.plaque .expected { color: var(--paper); white-space: nowrap; }
 .score { margin-left: 0.15em; color: var(--gold); font-size: 1.6em; }
 
 .pack { display: flex; justify-content: center; animation: pass 0.9s ease-out; }
@@ -110,7 +111,7 @@
 /* In a small sky, your sun takes most of the room, and the rivals tuck in under its curve. */
 @container (max-width: 36rem) or (max-height: 22rem) {
   .theater {
-    --ground: 3.75rem;
+    --ground: 4.5rem;
     --tallest-sun: calc((100cqh - var(--ground) - 2.6rem) / 1.2);
     --sun: min(79cqw, var(--tallest-sun));
   }

@@ -6,6 +6,7 @@ import ./eclipse { Step, rounds }
 import ./game { Game }
 import ./landscape
 import ./lighting { Lighting }
+import ./outlook { Quarters }
 import ./paint
 import ./playback
 import ./scoring { Tally }
@@ -57,19 +58,27 @@ pub view Theater(shown: Game, step: Step, is_curtain_call: Bool = false, childre
             <span class="crown"><Icon name={icons.crown}/></span>
           }
         </div>
-        <Plaque who={who} tally={shown.tally(who, step)} pack_size={draft.pack_size - step}/>
+        <Plaque
+          who={who}
+          tally={shown.tally(who, step)}
+          expected={if step < rounds { shown.expected_score(who, step) } else { none }}
+          pack_size={draft.pack_size - step}
+        />
       </section>
     }
   </div>
 }
 
-view Plaque(who: Puppeteer, tally: Tally, pack_size: Int) {
+view Plaque(who: Puppeteer, tally: Tally, expected: Quarters?, pack_size: Int) {
   <div class="plaque">
     <div class="pack" key={pack_size} role="img" aria-label="A pack of {pack_size}">
       for _ in 0..pack_size { <i></i> }
     </div>
     <h2>"{who.title} " <b class="score">{words.number(tally.score())}</b></h2>
-    <p><span>"{tally.matched} matched"</span>" "<span>"− {tally.spilled} spilled"</span></p>
+    <p class="tally">
+      <span>"{tally.matched} matched"</span>" "<span>"− {tally.spilled} spilled"</span>
+    </p>
+    if expected is some(score) { <p class="expected">"{words.points(score)} expected"</p> }
   </div>
 }
 

@@ -1,6 +1,6 @@
 import test_tabs { BrowserTab, css, open_tab, role, wait }
 import ./grid { Coordinate }
-import ./steps { open_game, pin, plaque, read_row, ship_win, teapot_tie }
+import ./steps { expected_scores, open_game, pin, plaque, read_row, scores, ship_win, teapot_tie }
 
 with test_tabs
 
@@ -14,6 +14,28 @@ test "the moon moves on after a pick, and most of an early mistake vanishes unde
   wait(2s)
   expect read_row(tab, "you", 6, 2, 13) == "mmmmmmm...oo"
   expect plaque(tab, "you") == "You 26 27 matched − 1 spilled"
+}
+
+test "the plaques give expected scores, in play and in the replay, but not after round 8" {
+  set_time_limit(2m)
+  figures: List<(Step, Text, Text)> = [
+    (0, "0, 0, 0", "0, 0, 0"),
+    (1, "−9, 27, 26", "0, 26, 25.5"),
+    (2, "17, 52, 45", "23, 49.75, 44.5"),
+    (6, "95, 99, 100", "92, 92, 92"),
+    (8, "111, 103, 101", ""),
+  ]
+
+  tab = open_game()
+  for (step, now, at_end) in figures {
+    for piece in steps.winning_pieces[steps.pinned(tab).size..step] { steps.pin_piece(tab, piece) }
+    expect scores(tab) == now and expected_scores(tab) == at_end
+  }
+
+  for (step, now, at_end) in figures {
+    tab.type("Replay the eclipse", "{step}")
+    expect scores(tab) == now and expected_scores(tab) == at_end
+  }
 }
 
 test "each rival's sun shows their own pieces" {

@@ -1,18 +1,23 @@
 // How the page words its numbers and its news.
 import ./draft { Draft, Puppeteer }
 import ./eclipse { Step, early_veer_step, late_veer_step, rounds }
+import ./outlook { Quarters }
 import ./requests { Request }
 
 pub fn number(n: Int) -> Text {
   if n < 0 { "−{-n}" } else { "{n}" }
 }
 
-// There are one, two or four endings, so the average is exact.
-pub fn average_gain(total: Int, endings: Int) -> Text {
-  sign = if total < 0 { "−" } else if total > 0 { "+" } else { "" }
-  quarters = total.abs() * 4 / endings
-  "{sign}{quarters / 4}{["", ".25", ".5", ".75"][quarters % 4]}"
+pub fn points(quarters: Quarters) -> Text {
+  sign = if quarters < 0 { "−" } else { "" }
+  "{sign}{quarters.abs() / 4}{["", ".25", ".5", ".75"][quarters.abs() % 4]}"
 }
+
+pub fn gain(quarters: Quarters) -> Text {
+  if quarters > 0 { "+{points(quarters)}" } else { points(quarters) }
+}
+
+pub fn average_gain(total: Int, endings: Int) -> Text { gain(outlook.average(total, endings)) }
 
 // Says where the pack came from, and whether you'll see it again.
 pub fn pack_news(so_far: Draft) -> Text {
