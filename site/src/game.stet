@@ -18,7 +18,18 @@ pub type Deal = Int where 1 <= it <= last_deal
 pub data Setup { deal: Deal, request: Request, skill: Skill }
 pub Setup is Json
 
-pub type Game { pub readonly setup: Setup, pub readonly course: Course, pub readonly draft: Draft }
+pub type Game {
+  pub readonly setup: Setup,
+  pub readonly course: Course,
+  pub readonly draft: Draft,
+  // The draft as it stood before each round that has been played.
+  history: List<Draft> = [],
+}
+  claim @history.size == @draft.step
+  claim every step, past in @history {
+    past.step == step
+      and every who: Puppeteer { past.pieces.of(who) == @draft.pieces.of(who)[..step] }
+  }
 
 pub fn Game.new(setup: Setup) -> Game {
   claim result.setup == setup and result.draft.step == 0
@@ -68,6 +79,10 @@ pub fn Game.play(edit self, piece: Piece) {
     @draft.pieces.of(who)[..old @draft.step] == (old @draft).pieces.of(who)
   }
 
+  // Rewinding gives back the very game in which each pick was made.
+  claim identical(@rewound(old @draft.step), old self)
+  claim every step in 0..old @draft.step { identical(@rewound(step), (old self).rewound(step)) }
+
   // The next puppeteer gets all of a pack but the cutout that its holder has just pinned.
   claim if succeeds {
     every who: Puppeteer {
@@ -98,7 +113,19 @@ pub fn Game.play(edit self, piece: Piece) {
 
   if @draft.is_over() { fail Refusal.over }
   picks = Trio { you: piece, vesper: @pick_for(:vesper), moth: @pick_for(:moth) }
+  before = copy @draft
   @draft.play(picks)
+  @history.push(before)
+}
+
+// This game as it stood at a step that has been played.
+pub fn Game.rewound(self, step: Step) -> Game {
+  require step <= @draft.step
+  claim result.setup == @setup and result.course == @course and result.draft.step == step
+  claim every who: Puppeteer { result.draft.pieces.of(who) == @draft.pieces.of(who)[..step] }
+
+  if step == @draft.step { return self }
+  Game { ..self, draft: @history[step], history: @history[..step] }
 }
 
 // The rivals' rule in terms of the game alone, with no outlook in between.

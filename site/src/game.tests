@@ -106,6 +106,13 @@ test "any game is restored from its setup and your pieces" (
   expect replay(setup, game.draft.pieces.you) == game
 }
 
+test "a game is rewound to just where it stood, packs and all" {
+  game = rehearsal(Setup { deal: 7, request: :ship, skill: :apprentices })
+  for step in 0..=rounds {
+    expect replay(game.setup, game.draft.pieces.you[..step]) == game.rewound(step)
+  }
+}
+
 test "a finished game is restored against any rivals, but not with a piece too many" {
   set_time_limit(2m)
   setup = Setup {
