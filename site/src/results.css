@@ -1,3 +1,4 @@
+.results { gap: 0.6rem; }
 .results > * { animation: reveal 1.2s ease-in; }
 .results > button { width: 100%; }
 
@@ -5,7 +6,7 @@ h1 {
   margin: 0.4rem 0 0;
   outline: none;
   color: var(--gold);
-  font-size: 2.4rem;
+  font-size: 1.6rem;
   font-weight: 400;
   line-height: 1.1;
 }
@@ -23,16 +24,16 @@ li {
   align-items: center;
   gap: 0.8rem;
   margin: 0;
-  padding-block: 0.4rem;
+  padding-block: 0.15rem;
   border-bottom: 1px solid var(--edge);
 }
 
-li b { min-width: 3rem; color: var(--paper); font: 700 1.6rem var(--serif); text-align: right; }
+li b { min-width: 2rem; color: var(--paper); font: 700 1.2rem var(--serif); text-align: right; }
+
+.replay { grid-template-columns: 1fr auto; gap: 0; align-items: baseline; }
+.replay input { grid-area: 2 / span 2; }
+.replay small { grid-area: 1 / 2; }
 
 @keyframes reveal {
   from { opacity: 0.1; }
-}
-
-@media (max-aspect-ratio: 1 / 1), (max-height: 32rem) {
-  h1 { font-size: 1.6rem; }
 }

@@ -3,6 +3,7 @@ import icons { Icon }
 import ./eclipse { Step, rounds }
 import ./game { Game }
 import ./links
+import ./notebook { Notebook }
 import ./session
 import ./words
 
@@ -31,7 +32,7 @@ pub view Results(finished: Game, edit replay_step: Step) {
       <li><b>"{@swallowed.matched}"</b>" "<span>"of your matches went under the moon"</span></li>
       <li><b>"{@swallowed.spilled}"</b>" "<span>"of your spills went with them"</span></li>
     </ul>
-    <label>
+    <label class="replay">
       "Replay the eclipse"
       <input
         type="range"
@@ -43,6 +44,7 @@ pub view Results(finished: Game, edit replay_step: Step) {
       />
       <small>{words.moment(@replay_step)}</small>
     </label>
+    <Notebook finished={finished}/>
     <button class="primary" disabled={not @is_settled} on.click={await session.leave()}>
       "Play again"
     </button>

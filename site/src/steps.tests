@@ -19,6 +19,17 @@ pub const winning_pieces: List<Piece> = [
   piece_at(:key, 8, 18),
 ]
 
+pub const winning_notes: List<Text> = [
+  "1 | Wedge 0 | Fan +30 | 30",
+  "2 | Fish +23 | mine | 0",
+  "3 | Boot +19.75 | Boot +20 | 0.25",
+  "4 | Bowl +20 | Bowl +21.5 | 1.5",
+  "5 | Ribbon +16 | mine | 0",
+  "6 | Comb +13 | Comb +16 | 3",
+  "7 | Crescent +12 | Flag +14 | 2",
+  "8 | Key +7 | Key +8 | 1",
+]
+
 pub fn piece_at(cutout: Cutout, x: Coordinate, y: Coordinate, turns: QuarterTurns = 0) -> Piece {
   Piece { cutout, pose: Pose { turns }, pin: Cell { x, y } }
 }
@@ -100,6 +111,12 @@ pub fn expected_scores(tab: BrowserTab) -> Text { figures(tab, "expected").repla
 fn figures(tab: BrowserTab, class: Str) -> Text {
   Puppeteer.all.flat_map(who => tab.texts(css(".{who.name} .{class}"))).join(", ")
 }
+
+pub fn note_lines(tab: BrowserTab) -> List<Text> {
+  tab.texts(css(".notebook td")).chunks(4).map(cells => cells.join(" | "))
+}
+
+pub fn lucks(tab: BrowserTab) -> List<Text> { tab.texts(css(".luck")) }
 
 data Save { pieces: List<Piece> }
 Save is Json

@@ -1,0 +1,64 @@
+// The part of the results that has a note for each round, and the moon's luck.
+import fields
+import icons { Icon }
+import extra/data_table
+import ./eclipse { Step, early_veer_step, late_veer_step }
+import ./game { Game }
+import ./notes { Note, Pick }
+import ./words
+
+// A note as the table words it.
+data Line { round: Int, mine: Text, best: Text, missed: Text, is_marked: Bool }
+Line is fields.Fields
+
+fn line_for(note: Note, marked: Step?) -> Line {
+  Line {
+    round: note.step + 1,
+    mine: describe(note.mine),
+    best: if note.best == note.mine { "mine" } else { describe(note.best) },
+    missed: words.points(note.missed()),
+    is_marked: note.step == marked,
+  }
+}
+
+fn describe(pick: Pick) -> Text { "{pick.piece.cutout.title} {words.gain(pick.gain)}" }
+
+const columns = [
+  data_table.column("round", "Round", sortable: false),
+  data_table.column("mine", "Mine", sortable: false, cell_class: "wrap"),
+  data_table.column("best", "Best", sortable: false, cell_class: "wrap"),
+  data_table.column("missed", "Missed", sortable: false, numeric: true),
+]
+
+pub view Notebook(finished: Game) {
+  live all = notes.of(finished)
+  live marked = notes.biggest_miss(@all)?.step
+  live lines = @all.map(note => line_for(note, @marked))
+  live table = data_table.table(@lines, line => "{line.round}", columns)
+
+  <section class="notebook" aria-label="Notes">
+    <h2>
+      if @marked is some(step) {
+        <Icon name={icons.triangle_alert}/>
+        "Your biggest miss was in round {step + 1}."
+      } else {
+        "You missed nothing."
+      }
+    </h2>
+    <data_table.Table table={@table} label="Each round's expected gains" cards={false}>
+      view cell(line, field) {
+        if field == "missed" and line.is_marked {
+          <span class="mark" role="img" aria-label="Biggest miss">
+            <Icon name={icons.triangle_alert}/>
+          </span>
+        }
+        "{@table.cell_text(line, field)}"
+      }
+    </data_table.Table>
+    for round in [early_veer_step, late_veer_step] {
+      <p class="luck">
+        "The moon's luck after round {round} "<b>{words.gain(notes.luck(finished, round))}</b>
+      </p>
+    }
+  </section>
+}
