@@ -117,6 +117,10 @@ button.paper[aria-pressed="true"] {
     overflow: visible;
     font-size: 0.875rem;
   }
+
+  /* The results scroll by themselves, so that your sun stays in view as you choose notes. */
+  main:has(.results) { height: 100dvh; min-height: calc(var(--shortest-sky) + 9rem); }
+  .panel.results { position: relative; overflow: hidden auto; }
 }
 
 @media (prefers-reduced-motion: reduce) {

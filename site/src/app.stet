@@ -3,12 +3,13 @@ import widgets/dialog
 import widgets/toasts
 import widgets/tooltips
 import ./aiming { AimingPad }
-import ./eclipse { Step, rounds }
+import ./eclipse { rounds }
 import ./game { Game }
 import ./keys
 import ./links { BrowserCopier, Copier }
 import ./menu { Menu }
 import ./play { Play }
+import ./replay { Replay }
 import ./results { Results }
 import ./saving
 import ./session
@@ -44,19 +45,20 @@ view Page() {
 }
 
 view Performance(playing: Game) {
-  var replay_step: Step = rounds
+  var replay = Replay.at(rounds)
 
   <div class="sky">
     <Theater
       shown={playing}
-      step={min(playing.draft.step, @replay_step)}
+      step={min(playing.draft.step, @replay.step())}
+      note={@replay.note()}
       is_curtain_call={playing.draft.is_over()}
     >
       if not playing.draft.is_over() { <AimingPad/> }
     </Theater>
   </div>
   if playing.draft.is_over() {
-    <Results finished={playing} replay_step={edit @replay_step}/>
+    <Results finished={playing} replay={edit @replay}/>
   } else {
     <Play playing={playing}/>
   }

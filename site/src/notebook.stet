@@ -30,7 +30,7 @@ const columns = [
   data_table.column("missed", "Missed", sortable: false, numeric: true),
 ]
 
-pub view Notebook(finished: Game) {
+pub view Notebook(finished: Game, chosen: Note?, on.choose: Note) {
   live all = notes.of(finished)
   live marked = notes.biggest_miss(@all)?.step
   live lines = @all.map(note => line_for(note, @marked))
@@ -52,7 +52,18 @@ pub view Notebook(finished: Game) {
             <Icon name={icons.triangle_alert}/>
           </span>
         }
-        "{@table.cell_text(line, field)}"
+        if field == "round" {
+          <button
+            class="plain row-link"
+            aria-label="Note {line.round}"
+            aria-current={chosen?.step == line.round - 1}
+            on.click={on.choose(@all[line.round - 1])}
+          >
+            "{line.round}"
+          </button>
+        } else {
+          "{@table.cell_text(line, field)}"
+        }
       }
     </data_table.Table>
     for round in [early_veer_step, late_veer_step] {
@@ -60,5 +71,23 @@ pub view Notebook(finished: Game) {
         "The moon's luck after round {round} "<b>{words.gain(notes.luck(finished, round))}</b>
       </p>
     }
+    <footer>
+      if chosen is some(note) {
+        <Legend note={note}/>
+      } else {
+        <p>"Choose a note to see it on your sun."</p>
+      }
+    </footer>
   </section>
+}
+
+view Legend(note: Note) {
+  <div class="legend">
+    if note.best == note.mine {
+      <p><i class="mine"></i>"Mine was best"</p>
+    } else {
+      <p><i class="mine"></i>"Mine: {note.mine.piece.cutout.title}"</p>
+      <p><i class="best"></i>"Best: {note.best.piece.cutout.title}"</p>
+    }
+  </div>
 }

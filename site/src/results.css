@@ -1,4 +1,4 @@
-.results { gap: 0.6rem; }
+.results { --inset: 0.6rem; gap: 0.6rem; padding-block: var(--inset); }
 .results > * { animation: reveal 1.2s ease-in; }
 .results > button { width: 100%; }
 

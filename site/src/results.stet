@@ -1,13 +1,14 @@
 // The panel that gives the verdict, and replays the eclipse.
 import icons { Icon }
-import ./eclipse { Step, rounds }
+import ./eclipse { rounds }
 import ./game { Game }
 import ./links
 import ./notebook { Notebook }
+import ./replay { Replay }
 import ./session
 import ./words
 
-pub view Results(finished: Game, edit replay_step: Step) {
+pub view Results(finished: Game, edit replay: Replay) {
   live yours = finished.tally(:you, rounds)
   live swallowed = finished.swallowed(:you)
   var is_settled = false
@@ -37,14 +38,15 @@ pub view Results(finished: Game, edit replay_step: Step) {
       <input
         type="range"
         aria-label="Replay the eclipse"
-        aria-valuetext={words.moment(@replay_step)}
+        aria-valuetext={words.moment(@replay.step())}
         min="0"
         max={rounds}
-        value={edit @replay_step}
+        value={@replay.step()}
+        on.input={@replay = :at(value)}
       />
-      <small>{words.moment(@replay_step)}</small>
+      <small>{words.moment(@replay.step())}</small>
     </label>
-    <Notebook finished={finished}/>
+    <Notebook finished={finished} chosen={@replay.note()} on.choose={@replay = :before(value)}/>
     <button class="primary" disabled={not @is_settled} on.click={await session.leave()}>
       "Play again"
     </button>

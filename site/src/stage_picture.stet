@@ -7,6 +7,7 @@ import ./figures
 import ./grid
 import ./grid { Cell }
 import ./lighting { Lighting }
+import ./notes { Note }
 import ./paint { Pen }
 import ./requests { Request }
 import ./scoring
@@ -24,6 +25,7 @@ pub data Scene {
   // This fades from 1 to 0 after the last piece is pinned.
   flash: F64,
   held: Piece?,
+  note: Note?,
 }
 
 // The glow and the moon have a canvas of their own, so that they pass behind a neighbor's sun.
@@ -60,6 +62,7 @@ pub fn draw(pen: Pen, scene: Scene) {
 
   if scene.pieces.last() is some(newest) { draw_flash(pen, newest, scene.flash) }
   if scene.held is some(piece) { draw_held(pen, piece, scene) }
+  if scene.note is some(note) { draw_note(pen, note) }
 }
 
 fn draw_shadow(pen: Pen, scene: Scene) {
@@ -112,6 +115,27 @@ fn draw_held(pen: Pen, piece: Piece, scene: Scene) {
   }
 
   paint.outline(pen, piece.cells(), "#fffbe6", 0.12)
+}
+
+const stripes = "M-.5 0 L0 -.5 M0 .5 L.5 0"
+const diamond = "M-.2 0 L0 -.2 L.2 0 L0 .2Z M-.1 0 H.1 M0 -.1 V.1"
+
+// The two pieces often overlap, so each one's marks and edge go over both colors.
+fn draw_note(pen: Pen, note: Note) {
+  mine = note.mine.piece.cells()
+  best: List<Cell> = if note.best == note.mine { [] } else { note.best.piece.cells() }
+  pen.fill_style = "#2f5fe0c8"
+  pen.fill(paint.squares(mine))
+  pen.fill_style = "#0c7a55c8"
+  pen.fill(paint.squares(best))
+
+  draw_marks(pen, mine, stripes)
+  draw_marks(pen, best, diamond)
+  paint.outline(pen, best, paint.ink, 0.3)
+  paint.outline(pen, mine, "#fffbe6", 0.14)
+  pen.set_line_dash([0.15, 0.7, 0.15, 0.0])
+  paint.outline(pen, best, "#fffbe6", 0.2)
+  pen.set_line_dash([])
 }
 
 fn draw_marks(pen: Pen, cells: [Cell], mark: Str) {

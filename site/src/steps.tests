@@ -19,6 +19,9 @@ pub const winning_pieces: List<Piece> = [
   piece_at(:key, 8, 18),
 ]
 
+// And these end 94, 103, 101.
+pub const losing_pieces: List<Piece> = winning_pieces[..7] + [piece_at(:key, 21, 15)]
+
 pub const winning_notes: List<Text> = [
   "1 | Wedge 0 | Fan +30 | 30",
   "2 | Fish +23 | mine | 0",
@@ -106,7 +109,9 @@ pub fn plaque(tab: BrowserTab, who: Str) -> Text {
 // These two give the figures for you, Vesper and Moth.
 pub fn scores(tab: BrowserTab) -> Text { figures(tab, "score") }
 
-pub fn expected_scores(tab: BrowserTab) -> Text { figures(tab, "expected").replace(" expected", "") }
+pub fn expected_scores(tab: BrowserTab) -> Text {
+  figures(tab, "expected").replace(" expected", "")
+}
 
 fn figures(tab: BrowserTab, class: Str) -> Text {
   Puppeteer.all.flat_map(who => tab.texts(css(".{who.name} .{class}"))).join(", ")

@@ -6,6 +6,7 @@ import ./eclipse { Step, rounds }
 import ./game { Game }
 import ./landscape
 import ./lighting { Lighting }
+import ./notes { Note }
 import ./outlook { Quarters }
 import ./paint
 import ./playback
@@ -18,8 +19,14 @@ import ./words
 const seats: List<Puppeteer> = [:vesper, :you, :moth]
 
 // Shows a game as it stood at a step. The children lie over your sun. At the curtain call, the
-// winners' suns grow and are crowned.
-pub view Theater(shown: Game, step: Step, is_curtain_call: Bool = false, children: view()) {
+// winners' suns grow and are crowned, but a note on your sun needs the room that it had in play.
+pub view Theater(
+  shown: Game,
+  step: Step,
+  note: Note? = none,
+  is_curtain_call: Bool = false,
+  children: view(),
+) {
   live playhead = playback.playhead(step)
   live time = @playhead.time
   live last_step = @time.floor().to_int_clamped(0, rounds)
@@ -42,10 +49,11 @@ pub view Theater(shown: Game, step: Step, is_curtain_call: Bool = false, childre
       pieces: shown.draft.pieces.of(who)[..step],
       flash: @flash,
       held: if who == :you { session.held } else { none },
+      note: if who == :you { note } else { none },
     }
   }
 
-  <div class="theater" class.curtain-call={is_curtain_call}>
+  <div class="theater" class.curtain-call={is_curtain_call and note is none}>
     <Backdrop hour={:day} opacity={1.0}/>
     <Backdrop hour={:dusk} opacity={@time / F64(rounds)}/>
     for who in seats {

@@ -1,0 +1,88 @@
+import test_tabs { BrowserTab, css, role, wait }
+import ./cutouts { Piece }
+import ./steps { expected_scores, hare_game, losing_pieces, scores, winning_pieces }
+
+with test_tabs
+
+fn open_results(pieces: List<Piece>) -> BrowserTab {
+  tab = steps.open_saved(hare_game, pieces)
+  tab.set_reduced_motion(true)
+  tab
+}
+
+fn chosen(tab: BrowserTab) -> List<Text> { tab.texts(css(".notebook [aria-current=true]")) }
+
+// The color at a point of a sun, which is measured in cells.
+fn color_at(tab: BrowserTab, who: Str, x: F64, y: F64) -> (Int, Int, Int) {
+  canvas = css(".{who} .shadows")
+  cell = tab.bounding_box(canvas).width / 39.0
+  color = tab.color_at(canvas, (x + 7.0) * cell, (y + 7.0) * cell)
+  (color.r, color.g, color.b)
+}
+
+// Reads a note's pieces by their marks: "/" for stripes, "*" for a diamond, and "X" for both.
+fn read_marks(tab: BrowserTab, who: Str, row: Int, from: Int, to: Int) -> Text {
+  var marks = ""
+  for column in from..=to {
+    (x, y) = (F64(column), F64(row))
+    (red, green, _) = color_at(tab, who, x + 0.72, y + 0.28)
+    is_tinted = green > red
+    has_stripe = is_tinted and color_at(tab, who, x + 0.25, y + 0.25).0 > red + 40
+    has_diamond = is_tinted and color_at(tab, who, x + 0.5, y + 0.5).0 > red + 100
+    marks.add(mark_for(has_stripe, has_diamond))
+  }
+
+  marks
+}
+
+table mark_for(has_stripe: Bool, has_diamond: Bool) -> Str {
+  true  | true  => "X"
+  true  | false => "/"
+  false | true  => "*"
+  false | false => "."
+}
+
+test "a chosen note rewinds to its pick, and shows my piece and the best, until the slider moves" {
+  set_time_limit(2m)
+  tab = open_results(winning_pieces)
+  expect chosen(tab).is_empty()
+  tab.click("Note 6")
+  expect chosen(tab) == ["6"] and tab.value("Replay the eclipse") == "5"
+  expect tab.count(role(:img, "A hare on the sun, with 5 cutouts pinned")) == 3
+  expect scores(tab) == "82, 92, 82" and expected_scores(tab) == "79, 87.5, 81.5"
+  expect tab.texts(css(".legend p")) == ["Mine: Comb", "Best: Comb"]
+  expect [15, 16, 17, 18, 21].map(row => read_marks(tab, "you", row, 0, 7))
+    == ["....***.", "/////XX.", "////XXX.", "/././*X.", "....***."]
+  expect read_marks(tab, "vesper", 17, 0, 7) == "........"
+
+  tab.press_in("Replay the eclipse", "left")
+  tab.press("right")
+  expect chosen(tab).is_empty() and tab.is_visible("After round 5")
+  expect read_marks(tab, "you", 17, 0, 7) == "........"
+}
+
+test "keys choose a note, and a piece that was best is shown alone" {
+  set_time_limit(2m)
+  tab = open_results(winning_pieces)
+  tab.press_in("Note 1", "tab")
+  tab.press("enter")
+  expect chosen(tab) == ["2"] and tab.texts(css(".legend p")) == ["Mine was best"]
+  expect [15, 16].map(row => read_marks(tab, "you", row, 9, 18)) == [".////////.", "...///../."]
+}
+
+test "on a phone, a finger chooses each note with my whole sun in view, even after a loss" {
+  set_time_limit(3m)
+  tab = open_results(losing_pieces)
+  for (width, height) in [(360, 640), (320, 480), (844, 390)] {
+    tab.resize(width, height)
+    for round in [1, 5, 8] {
+      // After a scroll, an instant tap in the same place would be ignored as a double press.
+      wait(1s)
+      tab.tap("Note {round}")
+      expect chosen(tab) == ["{round}"]
+      sun = tab.bounding_box(css(".you .stage"))
+      expect sun.y >= 0.0 and sun.y + sun.height <= F64(height) and sun.width >= 150.0
+      expect not tab.overflows_horizontally(css("html"))
+    }
+  }
+}
