@@ -52,6 +52,7 @@ view Performance(playing: Game) {
       shown={playing}
       step={min(playing.draft.step, @replay.step())}
       note={@replay.note()}
+      is_shadows_only={@replay.is_shadows_only()}
       is_curtain_call={playing.draft.is_over()}
     >
       if not playing.draft.is_over() { <AimingPad/> }

@@ -1,6 +1,10 @@
 import test_tabs { BrowserTab, css, role, wait }
 import ./cutouts { Piece }
-import ./steps { expected_scores, hare_game, losing_pieces, scores, winning_pieces }
+import ./draft { Puppeteer }
+import ./game
+import ./grid
+import ./scoring
+import ./steps { expected_scores, hare_game, losing_pieces, read_row, scores, winning_pieces }
 
 with test_tabs
 
@@ -85,4 +89,54 @@ test "on a phone, a finger chooses each note with my whole sun in view, even aft
       expect not tab.overflows_horizontally(css("html"))
     }
   }
+}
+
+test "Shadows only and a note each clear the other, and the switch outlasts the slider" {
+  set_time_limit(2m)
+  tab = open_results(winning_pieces)
+  expect not tab.is_checked("Shadows only")
+  tab.click("Note 6")
+  tab.click("Shadows only")
+  expect chosen(tab).is_empty() and tab.is_visible("After round 5")
+  expect read_marks(tab, "you", 17, 0, 7) == "........"
+
+  // The first is a match, the second a spill, and the third a bare cell of the hare.
+  tab.type("Replay the eclipse", "8")
+  expect color_at(tab, "you", 2.5, 16.5) == color_at(tab, "you", 3.5, 16.5)
+  expect read_row(tab, "you", 19, 11, 11) == "."
+  tab.press_in("Shadows only", "space")
+  expect read_row(tab, "you", 16, 2, 3) == "#x" and read_row(tab, "you", 19, 11, 11) == "o"
+
+  tab.tap("Shadows only")
+  expect tab.is_checked("Shadows only") and tab.is_visible("The final shadows")
+  tab.click("Note 2")
+  expect not tab.is_checked("Shadows only")
+  expect tab.count(role(:img, "A hare on the sun, with 1 cutout pinned")) == 3
+  expect read_marks(tab, "you", 15, 9, 18) == ".////////."
+}
+
+test "with Shadows only, each lit cell of each sun is plain, in its middle and at its edge" {
+  set_time_limit(4m)
+  played = game.replay(hare_game, winning_pieces) else panic("a piece was refused")
+  tab = open_results(winning_pieces)
+  tab.click("Shadows only")
+  for step in [2, 8] {
+    tab.type("Replay the eclipse", "{step}")
+    light = played.course.light(step)
+    for who in Puppeteer.all {
+      shadow = scoring.shadow_of(played.draft.pieces.of(who)[..step])
+      for cell in light.keys().filter(cell => cell.y is 15 | 16) {
+        (x, y) = (F64(cell.x), F64(cell.y) + 0.5)
+        expect is_plain(color_at(tab, who.name, x + 0.5, y), shadow.has(cell))
+        left = grid.cell_at(cell.x - 1, cell.y) else continue
+        if light.has(left) and shadow.has(left) == shadow.has(cell) {
+          expect is_plain(color_at(tab, who.name, x, y), shadow.has(cell))
+        }
+      }
+    }
+  }
+}
+
+fn is_plain(color: (Int, Int, Int), is_covered: Bool) -> Bool {
+  if is_covered { color == (25, 15, 36) } else { color.0 >= 254 and color.1 >= 215 }
 }

@@ -42,9 +42,18 @@ pub view Results(finished: Game, edit replay: Replay) {
         min="0"
         max={rounds}
         value={@replay.step()}
-        on.input={@replay = :at(value)}
+        on.input={@replay.slide_to(value)}
       />
       <small>{words.moment(@replay.step())}</small>
+    </label>
+    <label>
+      <input
+        type="checkbox"
+        role="switch"
+        checked={@replay.is_shadows_only()}
+        on.change={@replay.set_shadows_only(checked)}
+      />
+      "Shadows only"
     </label>
     <Notebook finished={finished} chosen={@replay.note()} on.choose={@replay = :before(value)}/>
     <button class="primary" disabled={not @is_settled} on.click={await session.leave()}>

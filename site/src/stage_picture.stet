@@ -26,6 +26,7 @@ pub data Scene {
   flash: F64,
   held: Piece?,
   note: Note?,
+  is_shadows_only: Bool,
 }
 
 // The glow and the moon have a canvas of their own, so that they pass behind a neighbor's sun.
@@ -36,8 +37,24 @@ pub fn draw_glow(pen: Pen, moon: Moon) {
 }
 
 pub fn draw(pen: Pen, scene: Scene) {
-  request = scene.request.silhouette().keys()
   pen.translate(margin, margin)
+  if scene.is_shadows_only { draw_shadows_only(pen, scene) } else { draw_in_full(pen, scene) }
+}
+
+fn draw_shadows_only(pen: Pen, scene: Scene) {
+  figures.draw_puppeteer(pen, scene.who)
+  shadow = scoring.shadow_of(scene.pieces)
+  lit = scene.lighting.risks.keys()
+
+  // Neither is painted over the other, which would leave a hairline of light round the shadow.
+  pen.fill_style = sun_picture.sunlight(pen)
+  pen.fill(paint.squares(lit.filter(cell => not shadow.has(cell))))
+  pen.fill_style = paint.ink
+  pen.fill(paint.squares(lit.filter(cell => shadow.has(cell))))
+}
+
+fn draw_in_full(pen: Pen, scene: Scene) {
+  request = scene.request.silhouette().keys()
 
   // What the moon has hidden lingers as a ghost, so the figure can still be recognized.
   pen.fill_style = "#8f8ad826"

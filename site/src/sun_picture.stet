@@ -44,9 +44,12 @@ pub fn draw_moon(pen: Pen, moon: Moon, reach: F64) {
 
 fn in_cells(length: Int) -> F64 { F64(length) / F64(eclipse.units_per_cell) }
 
+pub fn sunlight(pen: Pen) -> CanvasGradient {
+  around_sun(pen, 0.0, radius, [(0.0, "#fffbe6"), (0.65, "#fff0b8"), (1.0, "#ffd982")])
+}
+
 pub fn draw_sunlight(pen: Pen, request: [Cell]) {
-  pen.fill_style =
-    around_sun(pen, 0.0, radius, [(0.0, "#fffbe6"), (0.65, "#fff0b8"), (1.0, "#ffd982")])
+  pen.fill_style = sunlight(pen)
   pen.fill_rect(0, 0, grid.side, grid.side)
   pen.fill_style = "#f7a440"
   pen.fill(paint.squares(request))

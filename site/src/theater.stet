@@ -24,6 +24,7 @@ pub view Theater(
   shown: Game,
   step: Step,
   note: Note? = none,
+  is_shadows_only: Bool = false,
   is_curtain_call: Bool = false,
   children: view(),
 ) {
@@ -50,6 +51,7 @@ pub view Theater(
       flash: @flash,
       held: if who == :you { session.held } else { none },
       note: if who == :you { note } else { none },
+      is_shadows_only,
     }
   }
 
