@@ -21,7 +21,7 @@ h2 :global(svg), .mark { color: #ff8598; }
 .notebook :global(tbody tr:hover) { --row-background: var(--muted); }
 
 .notebook :global(tbody tr:has([aria-current="true"])) {
-  --row-background: var(--edge);
+  --row-background: var(--accent);
   color: var(--gold);
 }
 
