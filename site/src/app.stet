@@ -3,8 +3,7 @@ import widgets/dialog
 import widgets/toasts
 import widgets/tooltips
 import ./aiming { AimingPad }
-import ./eclipse { rounds }
-import ./game { Game }
+import ./eclipse { Step, rounds }
 import ./keys
 import ./links { BrowserCopier, Copier }
 import ./menu { Menu }
@@ -13,18 +12,27 @@ import ./replay { Replay }
 import ./results { Results }
 import ./saving
 import ./session
+import ./sitting { Sitting }
 import ./sound { BrowserGong, Gong }
 import ./theater { Theater }
 import ./toolbar { Toolbar }
 
 // An unfinished game is forgotten, or replaced by a new one, only if you've agreed to leave it.
 claim before saving.forget_game(_) {
-  session.has_unfinished_game returned false or dialog.confirm returned true
+  session.find_unfinished returned none or dialog.confirm returned true
 }
 
 claim before session.start(_) {
-  session.has_unfinished_game returned false or dialog.confirm returned true
+  session.find_unfinished returned none or dialog.confirm returned true
 }
+
+claim before Sitting.end_practice() {
+  session.find_unfinished returned none or dialog.confirm returned true
+}
+
+// A win is recorded only if the round that was just played earned it, which a practice's never
+// does.
+claim before saving.add_win(win) { Sitting.play returned some(win) }
 
 with Copier = BrowserCopier {}
 with Gong = BrowserGong {}
@@ -37,30 +45,45 @@ view Page() {
     on.pointerleave={aiming.lose_mouse(event)}
   >
     <Toolbar/>
-    if session.current is some(playing) { <Performance playing={playing}/> } else { <Menu/> }
+    if session.current is some(current) {
+      <Performance key={current.is_practice()} current={current}/>
+    } else {
+      <Menu/>
+    }
     <dialog.ConfirmDialog/>
     <tooltips.Tooltips/>
     <toasts.ToastList/>
   </main>
 }
 
-view Performance(playing: Game) {
+view Performance(current: Sitting) {
+  live playing = current.shown()
   var replay = Replay.at(rounds)
+
+  fn practice_from(step: Step) {
+    @replay = :at(rounds)
+    session.practice_from(step)
+  }
 
   <div class="sky">
     <Theater
-      shown={playing}
-      step={min(playing.draft.step, @replay.step())}
+      shown={@playing}
+      step={min(@playing.draft.step, @replay.step())}
       note={@replay.note()}
       is_shadows_only={@replay.is_shadows_only()}
-      is_curtain_call={playing.draft.is_over()}
+      is_curtain_call={@playing.draft.is_over()}
     >
-      if not playing.draft.is_over() { <AimingPad/> }
+      if not @playing.draft.is_over() { <AimingPad/> }
     </Theater>
   </div>
-  if playing.draft.is_over() {
-    <Results finished={playing} replay={edit @replay}/>
+  if @playing.draft.is_over() {
+    <Results
+      finished={@playing}
+      real_score={if current.is_practice() { current.real.score(:you) } else { none }}
+      replay={edit @replay}
+      on.practice={practice_from(value)}
+    />
   } else {
-    <Play playing={playing}/>
+    <Play playing={@playing} is_practice={current.is_practice()}/>
   }
 }

@@ -1,7 +1,7 @@
 import test_tabs { css, open_tab, role }
 import ./cutouts { Piece }
 import ./draft { Puppeteer }
-import ./game { Setup }
+import ./game { Game, Setup }
 import ./requests { Request }
 import ./rivals { Skill }
 import ./steps { expect_begun }

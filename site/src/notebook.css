@@ -45,6 +45,7 @@ footer {
   background: var(--muted);
 }
 
+footer button { min-height: 2.5rem; border: 1px solid var(--gold); color: var(--gold); }
 footer p { display: flex; align-items: center; gap: 0.4rem; margin: 0; }
 .legend p { color: var(--paper); }
 

@@ -30,7 +30,7 @@ const columns = [
   data_table.column("missed", "Missed", sortable: false, numeric: true),
 ]
 
-pub view Notebook(finished: Game, chosen: Note?, on.choose: Note) {
+pub view Notebook(finished: Game, chosen: Note?, on.choose: Note, on.practice: Step) {
   live all = notes.of(finished)
   live marked = notes.biggest_miss(@all)?.step
   live lines = @all.map(note => line_for(note, @marked))
@@ -74,6 +74,7 @@ pub view Notebook(finished: Game, chosen: Note?, on.choose: Note) {
     <footer>
       if chosen is some(note) {
         <Legend note={note}/>
+        <button on.click={on.practice(note.step)}>"Practice from here"</button>
       } else {
         <p>"Choose a note to see it on your sun."</p>
       }

@@ -1,4 +1,5 @@
-.play { --card-height: clamp(4.2rem, (100dvh - 23rem) / 3, 8.5rem); }
+.play { --rest: 23rem; --card-height: clamp(4.2rem, (100dvh - var(--rest)) / 3, 8.5rem); }
+.is-practice { --rest: 26.5rem; }
 
 h1 { margin: 0; color: var(--gold); font-size: 2rem; font-weight: 400; }
 h1 small { color: var(--paper); font-size: 0.55em; font-style: italic; }

@@ -4,14 +4,16 @@ import ./aiming
 import ./cutouts { Cutout, Piece, Pose }
 import ./eclipse { rounds }
 import ./game { Game }
+import ./practice_bar { PracticeBar }
 import ./session
 import ./thumbnail { Thumbnail }
 import ./words
 
-pub view Play(playing: Game) {
+pub view Play(playing: Game, is_practice: Bool) {
   live step = playing.draft.step
 
-  <section class="panel play" aria-label="Your pack">
+  <section class="panel play" class.is-practice={is_practice} aria-label="Your pack">
+    if is_practice { <PracticeBar/> }
     <div class="round" aria-live="polite">
       <h1>"Round {@step + 1} " <small>"of {rounds}"</small></h1>
       <p class="news">{words.pack_news(playing.draft)}</p>

@@ -1,14 +1,16 @@
 // The panel that gives the verdict, and replays the eclipse.
 import icons { Icon }
-import ./eclipse { rounds }
+import ./eclipse { Step, rounds }
 import ./game { Game }
 import ./links
 import ./notebook { Notebook }
+import ./practice_bar { PracticeBar }
 import ./replay { Replay }
 import ./session
 import ./words
 
-pub view Results(finished: Game, edit replay: Replay) {
+// `real_score` is none unless this game was a practice.
+pub view Results(finished: Game, real_score: Int?, edit replay: Replay, on.practice: Step) {
   live yours = finished.tally(:you, rounds)
   live swallowed = finished.swallowed(:you)
   var is_settled = false
@@ -21,6 +23,7 @@ pub view Results(finished: Game, edit replay: Replay) {
   }
 
   <section class="panel results" aria-label="Results">
+    if real_score is not none { <PracticeBar/> }
     <div>
       <p class="eyebrow">"Deal {finished.setup.deal}, against {finished.setup.skill.name}"</p>
       <h1 tabindex="-1" autofocus>{words.verdict(finished.leaders(), finished.setup.request)}</h1>
@@ -30,6 +33,9 @@ pub view Results(finished: Game, edit replay: Replay) {
         <b>{words.number(@yours.score())}</b>" "
         <span>"scored, out of a possible {@yours.perfect_score()}"</span>
       </li>
+      if real_score is some(score) {
+        <li><b>{words.number(score)}</b>" "<span>"scored in your real game"</span></li>
+      }
       <li><b>"{@swallowed.matched}"</b>" "<span>"of your matches went under the moon"</span></li>
       <li><b>"{@swallowed.spilled}"</b>" "<span>"of your spills went with them"</span></li>
     </ul>
@@ -55,7 +61,12 @@ pub view Results(finished: Game, edit replay: Replay) {
       />
       "Shadows only"
     </label>
-    <Notebook finished={finished} chosen={@replay.note()} on.choose={@replay = :before(value)}/>
+    <Notebook
+      finished={finished}
+      chosen={@replay.note()}
+      on.choose={@replay = :before(value)}
+      on.practice={on.practice(value)}
+    />
     <button class="primary" disabled={not @is_settled} on.click={await session.leave()}>
       "Play again"
     </button>

@@ -1,13 +1,21 @@
-// What outlasts a reload: this tab's game or its last one's setup, and the wins from every tab.
+// What outlasts a reload: this tab's game and practice or else its last setup, and every tab's
+// wins.
 import json { Json }
 import storage
 import ./cutouts { Piece }
-import ./game { Game, Setup }
+import ./game { Setup }
 import ./requests { Request }
+import ./sitting { Sitting }
 import ./wins
 
 // Only your own moves are saved. They're played again through the rules, so no save can break one.
-data SavedGame { setup: Setup? = none, pieces: List<Piece> = [], last_setup: Setup? = none }
+data SavedGame {
+  setup: Setup? = none,
+  pieces: List<Piece> = [],
+  practice_pieces: List<Piece>? = none,
+  last_setup: Setup? = none,
+}
+
 SavedGame is Json
 
 live saved_game = storage.slot("game", SavedGame {}, area: :tab)
@@ -16,11 +24,17 @@ live record = storage.slot("record", wins.Record {})
 // This one is never written, so it has just what's in storage.
 live stored_record = storage.slot("record", wins.Record {})
 
-pub fn save(playing: Game) {
-  @saved_game.set(SavedGame { setup: playing.setup, pieces: playing.draft.pieces.you })
-  if wins.earned_by(playing) is some(win) { @record.change(it => it.add(win)) }
+pub fn save(current: Sitting) {
+  @saved_game.set(SavedGame {
+    setup: current.real.setup,
+    pieces: current.real.draft.pieces.you,
+    practice_pieces: current.practice?.draft.pieces.you,
+  })
+
   retry_wins()
 }
+
+pub fn add_win(win: wins.Win) { @record.change(it => it.add(win)) }
 
 // Its setup is kept for the menu.
 pub fn forget_game(setup: Setup) {
@@ -37,8 +51,9 @@ fn retry_wins() {
   @record.set(merged)
 }
 
-pub fn resume() -> Game? {
-  game.replay(try @saved_game.value.setup, @saved_game.value.pieces)
+pub fn resume() -> Sitting? {
+  saved = @saved_game.value
+  sitting.restore(try saved.setup, saved.pieces, saved.practice_pieces)
 }
 
 pub fn last_setup() -> Setup? { @saved_game.value.last_setup }

@@ -1,37 +1,48 @@
 // The game that's being played, and the cutout that's in your hand.
 import widgets/dialog
 import ./cutouts { Cutout, Piece }
-import ./game { Game, Setup }
+import ./eclipse { Step }
+import ./game { Setup }
 import ./grid { Cell }
 import ./links
 import ./saving
+import ./sitting { Sitting }
 import ./sound
 
-pub var current: Game? = if links.challenge is none { saving.resume() } else { none }
+pub var current: Sitting? = if links.challenge is none { saving.resume() } else { none }
 pub var held: Piece? = none
 
 // Whether the mouse was what last put the held cutout in its place.
 pub var was_carried = false
 
 // The cutout that's left in the last pack can't be picked.
-pub live on_offer: List<Cutout> = if @current is some(playing) and not playing.draft.is_over() {
+pub live on_offer: List<Cutout> = if @current?.shown() is some(playing)
+    and not playing.draft.is_over() {
   playing.draft.packs.you
 } else {
   []
 }
 
 // Behind a challenge's menu, the tab's game is only in its save.
-pub fn has_unfinished_game() -> Bool {
-  playing = (@current else saving.resume()) else return false
-  not playing.draft.is_over()
+pub fn find_unfinished() -> Sitting? {
+  found = try (@current else saving.resume())
+  if found.shown().draft.is_over() { none } else { found }
 }
 
-// Asks, if there's an unfinished game to lose.
+// Asks, if there's an unfinished game or practice to lose.
 pub fn may_leave() -> Bool {
-  if not has_unfinished_game() { return true }
+  unfinished = find_unfinished() else return true
+  if unfinished.is_practice() {
+    await ask_to_leave("practice", "This practice and your real game will both be lost.")
+  } else {
+    await ask_to_leave("eclipse", "Your shadow will be lost.")
+  }
+}
+
+fn ask_to_leave(what: Str, detail: Str) -> Bool {
   await dialog.confirm(
-    "Leave your unfinished eclipse?",
-    detail: "Your shadow will be lost.",
+    "Leave your unfinished {what}?",
+    detail: detail,
     accept: "Leave",
     decline: "Stay",
   )
@@ -39,19 +50,36 @@ pub fn may_leave() -> Bool {
 
 pub fn resume() { @current = saving.resume() }
 
-pub fn start(setup: Setup) {
-  fresh = Game(setup)
-  saving.save(fresh)
-  @current = fresh
+pub fn start(setup: Setup) { switch_to(Sitting(setup)) }
+
+fn switch_to(take next: Sitting) {
+  saving.save(next)
+  @current = next
   @held = none
 }
 
 pub fn leave() {
-  setup = @current?.setup else return
+  setup = @current?.real.setup else return
   if not await may_leave() { return }
   saving.forget_game(setup)
   @current = none
   @held = none
+}
+
+pub fn practice_from(step: Step) {
+  var changed = @current else return
+  changed.practice_from(step)
+  switch_to(changed)
+}
+
+pub fn back_to_real_game() {
+  if find_unfinished() is not none {
+    if not await ask_to_leave("practice", "You'll go back to your real game's results.") { return }
+  }
+
+  var changed = @current else return
+  changed.end_practice()
+  switch_to(changed)
 }
 
 // A new cutout takes the place of the one that was held, so the two are easy to compare.
@@ -86,8 +114,9 @@ pub fn flip() {
 pub fn pin() {
   piece = @held.take() else return
   var playing = @current else return
-  playing.play(piece) catch _ { panic("the held cutout isn't on offer") }
+  earned = playing.play(piece) catch _ { panic("the held cutout isn't on offer") }
+  if earned is some(win) { saving.add_win(win) }
   saving.save(playing)
-  sound.mark_round(playing)
+  sound.mark_round(playing.shown())
   @current = playing
 }

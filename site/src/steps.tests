@@ -24,7 +24,9 @@ pub const losing_pieces: List<Piece> = winning_pieces[..7] + [piece_at(:key, 21,
 
 // In place of the last three of either, these end 117, 102, 101.
 pub const better_ending: List<Piece> = [
-  piece_at(:comb, 5, 18, turns: 1), piece_at(:flag, 17, 20, turns: 3), piece_at(:flag, 2, 18),
+  piece_at(:comb, 5, 18, turns: 1),
+  piece_at(:flag, 17, 20, turns: 3),
+  piece_at(:flag, 2, 18),
 ]
 
 pub const winning_notes: List<Text> = [
