@@ -38,6 +38,30 @@ pub view Help(on.close) {
         <shortcuts.Sheet commands={keys.handling}/>
       </section>
     </div>
+    <div class="topics">
+      <section>
+        <h3>"Expected scores"</h3>
+        <p>
+          "Under each sun is the final score of its pieces so far, averaged over the ways that the "
+          "moon may still go."
+        </p>
+        <h3>"Notes"</h3>
+        <p>
+          "The results compare each of your picks with a master's, from the same pack and by the "
+          "same forecast. Your gains and the moon's luck add up to your score. Choose a note to see "
+          "it on your sun: your piece is striped, and a better one has diamonds."
+        </p>
+      </section>
+      <section>
+        <h3>"Practice"</h3>
+        <p>
+          "From a chosen note, play on under the same moon. A practice earns no star, and Back to my "
+          "game returns to your real results."
+        </p>
+        <h3>"Shadows only"</h3>
+        <p>"This switch in the results leaves just shadow and sunlight on the suns."</p>
+      </section>
+    </div>
     <button class="primary" on.click={on.close()}>"On with the show"</button>
   </dialog.Dialog>
 }

@@ -14,6 +14,17 @@ test "keys that are pressed over the rules leave the held cutout alone" {
   expect tab.texts(css("[aria-pressed=true] .name")) == ["Fan"]
 }
 
+test "the help explains what the results offer, and fits a phone" {
+  set_time_limit(2m)
+  tab = open_game()
+  tab.resize(320, 568)
+  tab.click("How to play")
+  expect tab.texts(css(".help h3"))[3..] == ["Expected scores", "Notes", "Practice", "Shadows only"]
+  expect not tab.overflows_horizontally(role(:dialog))
+  tab.click("On with the show")
+  expect not tab.is_visible(role(:dialog))
+}
+
 test "leaving asks first, and the next game starts with an empty hand" {
   tab = open_game()
   steps.pin(tab, "Fan", 11, 15)
