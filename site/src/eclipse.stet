@@ -124,3 +124,46 @@ pub proof fn forecast_gives_nothing_away(course: Course, other: Course, step: St
   require look_alike(course, other, step)
   claim course.forecast(step) == other.forecast(step)
 }
+
+spec fn veer_alike(course: Course, other: Course, step: Step) -> Bool {
+  course.from == other.from
+    and (step < early_veer_step or course.early == other.early)
+    and (step < late_veer_step or course.late == other.late)
+}
+
+// Every gain and expected score is an average over the endings, so none uses a veer that's to come.
+pub proof fn endings_use_no_later_veer(course: Course, other: Course, step: Step) {
+  require veer_alike(course, other, step)
+  claim identical(course.endings(step), other.endings(step))
+
+  only_veers_show(course, other, step)
+  forecast_gives_nothing_away(course, other, step)
+}
+
+proof fn only_veers_show(course: Course, other: Course, step: Step) {
+  claim look_alike(course, other, step) == veer_alike(course, other, step)
+}
+
+pub proof fn only_veers_change_endings(course: Course, step: Step) {
+  require step > 0 and step != early_veer_step and step != late_veer_step
+  claim identical(course.endings(step), course.endings(step - 1))
+
+  prove every other: Course {
+    (other.path(step) == course.path(step)) == (other.path(step - 1) == course.path(step - 1))
+  } by {
+    paths_tell(course, other, step)
+    paths_tell(course, other, step - 1)
+    only_veers_show(course, other, step)
+    only_veers_show(course, other, step - 1)
+  }
+
+  prove course.forecast(step) == course.forecast(step - 1)
+}
+
+pub proof fn one_ending_is_left(course: Course) {
+  claim course.forecast(rounds) == [course]
+
+  prove every other: Course { look_alike(course, other, rounds) == (other == course) } by {
+    only_veers_show(course, other, rounds)
+  }
+}

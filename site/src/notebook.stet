@@ -5,6 +5,7 @@ import extra/data_table
 import ./eclipse { Step, early_veer_step, late_veer_step }
 import ./game { Game }
 import ./notes { Note, Pick }
+import ./outlook { Quarters }
 import ./words
 
 // A note as the table words it.
@@ -31,9 +32,9 @@ const columns = [
 ]
 
 pub view Notebook(finished: Game, chosen: Note?, on.choose: Note, on.practice: Step) {
-  live all = notes.of(finished)
-  live marked = notes.biggest_miss(@all)?.step
-  live lines = @all.map(note => line_for(note, @marked))
+  live review = notes.review(finished)
+  live marked = notes.biggest_miss(@review.notes)?.step
+  live lines = @review.notes.map(note => line_for(note, @marked))
   live table = data_table.table(@lines, line => "{line.round}", columns)
 
   <section class="notebook" aria-label="Notes">
@@ -57,7 +58,7 @@ pub view Notebook(finished: Game, chosen: Note?, on.choose: Note, on.practice: S
             class="plain row-link"
             aria-label="Note {line.round}"
             aria-current={chosen?.step == line.round - 1}
-            on.click={on.choose(@all[line.round - 1])}
+            on.click={on.choose(@review.notes[line.round - 1])}
           >
             "{line.round}"
           </button>
@@ -66,11 +67,8 @@ pub view Notebook(finished: Game, chosen: Note?, on.choose: Note, on.practice: S
         }
       }
     </data_table.Table>
-    for round in [early_veer_step, late_veer_step] {
-      <p class="luck">
-        "The moon's luck after round {round} "<b>{words.gain(notes.luck(finished, round))}</b>
-      </p>
-    }
+    <Luck round={early_veer_step} change={@review.early_luck}/>
+    <Luck round={late_veer_step} change={@review.late_luck}/>
     <footer>
       if chosen is some(note) {
         <Legend note={note}/>
@@ -80,6 +78,10 @@ pub view Notebook(finished: Game, chosen: Note?, on.choose: Note, on.practice: S
       }
     </footer>
   </section>
+}
+
+view Luck(round: Step, change: Quarters) {
+  <p class="luck">"The moon's luck after round {round} "<b>{words.gain(change)}</b></p>
 }
 
 view Legend(note: Note) {

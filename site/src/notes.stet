@@ -2,8 +2,9 @@
 import ./cutouts { Piece }
 import ./eclipse { Step, early_veer_step, late_veer_step, rounds }
 import ./game { Game }
-import ./outlook { Outlook, Quarters, average, expected_points, total_points }
+import ./outlook { Outlook, Quarters, average, expected_points, gain_is_in_points, total_points }
 import ./rivals
+import ./scoring
 
 pub data Pick { piece: Piece, gain: Quarters }
 
@@ -12,21 +13,51 @@ pub data Note { step: Step, mine: Pick, best: Pick }
 
 pub fn Note.missed(self) -> Quarters { @best.gain - @mine.gain }
 
-pub fn of(played: Game) -> List<Note> {
-  claim result.size == played.draft.step
-  claim every step, note in result {
-    note == judge(played.rewound(step), played.draft.pieces.you[step])
+pub data Review { notes: List<Note>, early_luck: Quarters, late_luck: Quarters }
+
+pub fn review(finished: Game) -> Review {
+  require finished.draft.is_over()
+  claim result.notes.size == rounds
+  claim every step, note in result.notes { note == note_at(finished, step) }
+  claim result.early_luck == luck(finished, early_veer_step)
+  claim result.late_luck == luck(finished, late_veer_step)
+
+  // Every point of the final score is accounted for.
+  claim result.notes.sum(note => note.mine.gain) + result.early_luck + result.late_luck
+    == 4 * scoring.points(
+      finished.draft.pieces.you,
+      finished.setup.request.silhouette(),
+      finished.course.light(rounds),
+    )
+
+  proof expectation_goes_from_nothing_to_the_score(finished)
+  prove every round in 1..=rounds {
+    round == early_veer_step
+      or round == late_veer_step
+      or expectation(finished, round, round) == expectation(finished, round, round - 1)
+  } by {
+    only_veers_bring_luck(finished, round)
   }
 
-  List.filled_by(
-    played.draft.step,
-    step => judge(played.rewound(step), played.draft.pieces.you[step]),
-  )
+  Review {
+    notes: List.filled_by(rounds, step => note_at(finished, step)),
+    early_luck: luck(finished, early_veer_step),
+    late_luck: luck(finished, late_veer_step),
+  }
+}
+
+fn note_at(played: Game, step: Step) -> Note {
+  require step < played.draft.step
+  claim result == judge(played.rewound(step), played.draft.pieces.you[step])
+  claim result.mine.gain == expectation(played, step + 1, step) - expectation(played, step, step)
+
+  judge(played.rewound(step), played.draft.pieces.you[step])
 }
 
 fn judge(before: Game, piece: Piece) -> Note {
   spec endings = before.course.endings(before.draft.step).size
   claim result.step == before.draft.step and result.mine.piece == piece
+  claim endings is 1 | 2 | 4
   claim result.mine.gain * endings == 4 * total_gain(before, piece)
   claim result.best.gain * endings == 4 * total_gain(before, result.best.piece)
 
@@ -42,6 +73,10 @@ fn judge(before: Game, piece: Piece) -> Note {
   claim result.best == result.mine or result.missed() > 0
 
   outlook = before.outlook(:you)
+  prove every other: Piece { outlook.gain(other) == total_gain(before, other) } by {
+    gain_is_in_points(outlook, before.draft.pieces.you, other)
+  }
+
   mine = weigh(piece, outlook)
   masters = weigh(rivals.choose(before.draft.packs.you, outlook, :masters), outlook)
   Note {
@@ -75,12 +110,46 @@ pub fn biggest_miss(notes: [Note]) -> Note? {
   if most > 0 { notes.first_where(note => note.missed() == most) } else { none }
 }
 
+// The expected score of your first few pieces, by the forecast at a step.
+spec fn expectation(played: Game, pinned: Step, step: Step) -> Int {
+  opaque
+
+  endings = played.course.endings(step)
+  4 * total_points(played.draft.pieces.you[..pinned], played.setup.request.silhouette(), endings)
+    / endings.size
+}
+
 // How the moon's move after a round changed the expected score of your pieces, with that round's.
-pub fn luck(played: Game, round: Step) -> Quarters {
+fn luck(played: Game, round: Step) -> Quarters {
   require 1 <= round <= played.draft.step
+  claim result == expectation(played, round, round) - expectation(played, round, round - 1)
 
   pieces = played.draft.pieces.you[..round]
   request = played.setup.request.silhouette()
   expected_points(pieces, request, played.course.endings(round))
     - expected_points(pieces, request, played.course.endings(round - 1))
+}
+
+proof fn only_veers_bring_luck(played: Game, round: Step) {
+  require 1 <= round <= played.draft.step
+  claim round == early_veer_step
+    or round == late_veer_step
+    or expectation(played, round, round) == expectation(played, round, round - 1)
+
+  if round != early_veer_step and round != late_veer_step {
+    eclipse.only_veers_change_endings(played.course, round)
+  }
+}
+
+proof fn expectation_goes_from_nothing_to_the_score(finished: Game) {
+  require finished.draft.is_over()
+  claim expectation(finished, 0, 0) == 0
+  claim expectation(finished, rounds, rounds)
+    == 4 * scoring.points(
+      finished.draft.pieces.you,
+      finished.setup.request.silhouette(),
+      finished.course.light(rounds),
+    )
+
+  eclipse.one_ending_is_left(finished.course)
 }

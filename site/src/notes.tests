@@ -11,7 +11,7 @@ fn play(setup: Setup, pieces: [Piece]) -> Game {
 }
 
 test "mine is the best if it ties, and otherwise a master's piece is" {
-  found = of(play(hare_game, winning_pieces))
+  found = review(play(hare_game, winning_pieces)).notes
   expect found.map(note => note.missed()) == [120, 0, 1, 6, 0, 12, 8, 4]
   expect found[4].best.piece == piece_at(:ribbon, 10, 16)
   expect found[5].best.piece == piece_at(:comb, 5, 18, turns: 1)
@@ -73,8 +73,8 @@ test "gains, lucks and expected scores match a plain model, and add up to the fi
   set_time_limit(3m)
   played = random_game(each(1..=12))
   pieces = played.draft.pieces.you
-  found = of(played)
-  for step, note in found {
+  found = review(played)
+  for step, note in found.notes {
     worths = plain_worths(played, step)
     before = plain_expected(pieces[..step], worths)
     after = plain_expected(pieces[..step + 1], worths)
@@ -85,6 +85,6 @@ test "gains, lucks and expected scores match a plain model, and add up to the fi
       == plain_expected(pieces[..step + 1], plain_worths(played, step + 1)) - after
   }
 
-  expect found.sum(note => note.mine.gain) + luck(played, 3) + luck(played, 6)
+  expect found.notes.sum(note => note.mine.gain) + found.early_luck + found.late_luck
     == 4 * played.score(:you)
 }

@@ -18,6 +18,12 @@ pub fn expected_points(pieces: [Piece], request: Region, endings: [Region]) -> Q
   claim result * endings.size == 4 * total_points(pieces, request, endings)
 
   shadow = scoring.shadow_of(pieces)
+  prove every light in endings {
+    scoring.tally(shadow, request, light).score() == scoring.points(pieces, request, light)
+  } by {
+    scoring.tally_counts_pieces(pieces, shadow, request, light)
+  }
+
   average(endings.sum(light => scoring.tally(shadow, request, light).score()), endings.size)
 }
 
