@@ -136,7 +136,6 @@ pub proof fn endings_use_no_later_veer(course: Course, other: Course, step: Step
   require veer_alike(course, other, step)
   claim identical(course.endings(step), other.endings(step))
 
-  only_veers_show(course, other, step)
   forecast_gives_nothing_away(course, other, step)
 }
 
@@ -151,9 +150,6 @@ pub proof fn only_veers_change_endings(course: Course, step: Step) {
   prove every other: Course {
     (other.path(step) == course.path(step)) == (other.path(step - 1) == course.path(step - 1))
   } by {
-    paths_tell(course, other, step)
-    paths_tell(course, other, step - 1)
-    only_veers_show(course, other, step)
     only_veers_show(course, other, step - 1)
   }
 
@@ -163,7 +159,5 @@ pub proof fn only_veers_change_endings(course: Course, step: Step) {
 pub proof fn one_ending_is_left(course: Course) {
   claim course.forecast(rounds) == [course]
 
-  prove every other: Course { look_alike(course, other, rounds) == (other == course) } by {
-    only_veers_show(course, other, rounds)
-  }
+  prove every other: Course { look_alike(course, other, rounds) == (other == course) }
 }
