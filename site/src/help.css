@@ -1,4 +1,5 @@
 .help { width: min(48rem, 100vw - 1.5rem); max-width: none; }
+.primary { position: sticky; bottom: 0; }
 
 .topics { display: flex; flex-wrap: wrap; gap: 0 2.5rem; margin-block: 0 1rem; }
 section { flex: 1 1 15rem; }

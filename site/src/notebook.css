@@ -30,11 +30,8 @@ h2 :global(svg), .mark { color: #ff8598; }
 .luck { display: flex; justify-content: space-between; margin: 0.2rem 0.25rem 0; }
 .luck b { color: var(--paper); }
 
-/* This is always there, so nothing moves under a finger when a note is chosen. */
+/* This always has its room, so no row moves when a note is chosen. */
 footer {
-  position: sticky;
-  bottom: calc(-1 * var(--inset));
-  z-index: 3;
   display: flex;
   align-items: center;
   justify-content: space-between;
@@ -45,6 +42,7 @@ footer {
   background: var(--muted);
 }
 
+footer:has(button) { position: sticky; bottom: calc(-1 * var(--inset)); z-index: 3; }
 footer button { min-height: 2.5rem; border: 1px solid var(--gold); color: var(--gold); }
 footer p { display: flex; align-items: center; gap: 0.4rem; margin: 0; }
 .legend p { color: var(--paper); }

@@ -19,8 +19,9 @@ fn practice(tab: BrowserTab, from_round: Int) {
 }
 
 fn is_practice(tab: BrowserTab) -> Bool {
-  expect tab.is_visible("Practice") == tab.is_visible("Back to my game")
-  tab.is_visible("Practice")
+  is_labeled = tab.texts(css(".practice strong")) == ["Practice"]
+  expect is_labeled == tab.is_visible("Back to my game")
+  is_labeled
 }
 
 fn stars_after_play_again(tab: BrowserTab) -> List<Text> {
@@ -144,4 +145,20 @@ test "on a phone, a finger begins a practice, which can be played without scroll
     box = tab.bounding_box(target)
     expect box.y >= 0.0 and box.y + box.height <= F64(height)
   }
+}
+
+test "a double tap on a note doesn't press the Practice from here that appears over it" {
+  set_time_limit(2m)
+  tab = steps.open_saved(hare_game, losing_pieces)
+  tab.resize(390, 750)
+  panel = tab.bounding_box(css(".results"))
+  for _ in 0..2 {
+    tab.finger_down(css(".results"), panel.width - 80.0, panel.height - 25.0)
+    tab.finger_up()
+    wait(150ms)
+  }
+
+  expect not is_practice(tab)
+  button = tab.bounding_box("Practice from here")
+  expect button.y < 725.0 < button.y + button.height
 }
