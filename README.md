@@ -16,8 +16,9 @@ then press Pin. With keys, 1 to 9 pick, the arrows move, R turns, F flips, Enter
 the cutout back.
 
 Cover the orange cells and keep off the pale ones. The bigger a cell's dot, the likelier the moon is
-to take it. Afterward you can replay the eclipse, or copy a link that gives a friend the same packs
-and the same moon. If the link can't be copied, it's shown in a field.
+to take it. Afterward you can replay the eclipse, read notes on your picks and practice from one, or
+copy a link that gives a friend the same packs and the same moon. If the link can't be copied, it's
+shown in a field.
 
 A game outlasts a reload of its tab, and a friend's link asks before it replaces an unfinished one.
 Each request keeps one to three stars, for the hardest rivals that you've won against. If a win can't
@@ -128,11 +129,27 @@ These hold for every input, in any call that returns.
   the wins of both. Storing them is only tested. (`wins.stet`)
 - **A restored game** has the saved setup and just your saved pieces. That a fair save is accepted,
   and that the rivals pin the same pieces again, is only tested. (`game.replay`)
+- **An expected score** is exactly the points of the pieces pinned by then, averaged over the endings
+  that were then possible. Two moons that differ only in a later veer have the same endings, so no
+  gain or expected score uses a veer that hadn't happened. (`Game.expected_score`, `eclipse.stet`)
+- **The notes.** Each round's note judges your piece in the very game in which you picked it. Its
+  gains are exactly what the two pieces would add to your expected score. The best is yours or comes
+  from your pack, no piece from that pack beats it in any place or pose, and it's yours unless it
+  gains more. A luck is the change that its veer made to the expected score of your pieces, and your
+  eight gains and two lucks add up to your final score. The biggest miss is the earliest of the
+  largest, and there's none just when you missed nothing. Which of several equally good pieces is
+  shown is only tested. (`notes.stet`, `Game.play`, `Game.rewound`)
+- **A practice** begins as the game stood before the chosen pick, and has the real game's setup and
+  moon. Beginning, playing or ending one leaves the real game as it was, and none of its rounds earns
+  a win, while a real game's last round earns what it should. Restored, each has just its own saved
+  pieces. Writing them to the save is only tested. (`sitting.stet`)
 
 These also rely on Stet's experimental model of a page.
 
-- **Leaving.** No handler starts a game or forgets the saved one, unless it found no unfinished game
-  or you agreed to a question. Finding that game is only tested. (`app.stet`)
+- **Leaving.** No handler starts a real game, goes back from a practice or forgets the save, unless
+  it found no unfinished game or practice, or you agreed to a question. Finding that game is only
+  tested. (`app.stet`)
+- **A new win** is handed to the save only if the round that was just played earned it. (`app.stet`)
 - **A link** is said to be copied only if it was, and is otherwise handed back to be shown. Its text
   and its field are only tested. (`links.stet`)
 
@@ -156,11 +173,15 @@ These have no claims:
   the mouse, touch and keys, windows from 320 by 200 up, and which notes are struck. Its tests read
   back the figures that it shows, and from the canvas's pixels, dots and rows of cells of each
   request.
+- What the results show: the notes' words, a chosen note's pieces, Shadows only, and that your sun
+  stays in view on a phone. The pieces' marks and the plain cells are read back from the pixels.
 - The rules of aiming. Games with a random mix of mouse, keys and fingers are compared with a plain
   model after every step.
 
-Two things are checked as the page runs, and would end that event with a panic: that the cutout you
-pin is on offer, and that a round whose score is asked for has been played.
+These are checked as the page runs, and would end that event with a panic: that the cutout you pin is
+on offer, that a round which is asked about has been played, that notes and practices come from a
+finished game, and that an average is over one, two or four endings. The last is also tested for
+every course and round.
 
 The scenery was only looked at. A page test has no pen, and can't let go of the mouse outside the
 window, so those were only tried by sending events to Chromium. Nobody has listened to the gongs, or
@@ -169,9 +190,8 @@ tried a screen reader.
 ## The code
 
 It's all in `site/src`. The rules are `grid`, `cutouts`, `requests`, `draft`, `scoring`, `eclipse`,
-`outlook`, `rivals`, `game` and `wins`, which have no vars or views. `session` holds the game in
-play, `theater` and the `_picture` files draw it, and `menu`, `play` and `results` are the three
-panels.
+`outlook`, `rivals`, `game`, `notes`, `sitting`, `replay` and `wins`, which have no vars or views.
+`session` holds the real game and any practice, and `theater` and the `_picture` files draw them.
+`menu`, `play` and `results` are the three panels, and `notebook` is the results' table of notes.
 
-The page uses Stet's look, icons, dialog, toasts, tooltips and shortcuts. It leaves out
-extra/data_table, since each score stands under its own sun and there's no table.
+The page uses Stet's look, icons, dialog, toasts, tooltips, shortcuts and extra/data_table.
