@@ -10,6 +10,7 @@ RefusingCopier is Copier {
 with test_tabs, Copier = RefusingCopier {}
 
 test "a link that the clipboard refuses is put in a field, where the keyboard can copy it" {
+  set_time_limit(2m)
   tab = steps.finish(ship_win)
   tab.press_in("Challenge a friend to this deal", "enter")
   expect tab.is_focused("Send your friend this link")

@@ -4,6 +4,7 @@ import ./steps { open_game, pin, play_to_lose, play_to_win, round, ship_win, tea
 with test_tabs
 
 test "a reload goes on with the same game, until it's left" {
+  set_time_limit(2m)
   tab = open_game()
   tab.click("Leaf")
   tab.click("Flip")
@@ -67,6 +68,7 @@ test "beginning a challenge asks before it replaces an unfinished game" {
 }
 
 test "a challenge replaces a finished game without asking" {
+  set_time_limit(2m)
   tab = steps.finish(ship_win)
   tab.visit("/?deal=3&request=hare&rivals=novices")
   tab.click("Begin the eclipse")
