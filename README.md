@@ -39,13 +39,23 @@ after round 8.
 - A note gives your cutout and its expected gain, the best cutout and its gain, and the difference
   that you missed. The best is what a master would have pinned from your pack, over your earlier
   pieces, by that round's forecast. If yours gained as much, yours is the best.
+- Scored is what that cutout scored in the final light: a point for each of its lit cells in the
+  request, less one for each outside it. Paper that ends under the moon or off the sun counts for
+  nothing. It's always for the end of the game that's showing, wherever the replay stands.
+- Where your cutouts overlap, a cell counts just once, for the one that was pinned first, as it does
+  in the gains. So Scored adds up to exactly your final score.
+- The Total line adds up Missed and Scored. It isn't a note, and can't be chosen.
 - The biggest miss is marked, the earliest on a tie. If you missed nothing, the page says so.
 - Two lines give the moon's luck: how each veer changed the expected score of your pieces, including
   the one just pinned. Your eight gains and the two lucks add up to exactly your final score.
 - Choosing a note moves the replay to just before that pick, and makes your sun as large as it is in
   play. Your piece is striped, with a solid edge, and the best has diamonds and a dashed edge. If
   yours was best, it's shown alone. Moving the slider clears the choice.
-- On a phone the results scroll under the sky, so your sun stays in view.
+- On a phone the results scroll under the sky, so your sun stays in view. The whole table fits a
+  window that's 320 wide.
+
+**Play again** is right under the verdict, so it's in view when the results open in a window of 360
+by 640 or larger. It's disabled for their first second, so a double press on Pin can't dismiss them.
 
 **Practice.** A chosen note offers Practice from here, which resumes just before that pick, with an
 empty hand and the same moon. The usual rules apply, and the rivals answer your new picks.
