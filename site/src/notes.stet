@@ -1,4 +1,4 @@
-// Where a game's points came from: what each pick gained and missed, and the moon's luck.
+// Where a game's points came from: what each pick gained, missed and scored, and the moon's luck.
 import ./cutouts { Piece }
 import ./eclipse { Step, early_veer_step, late_veer_step, rounds }
 import ./game { Game }
@@ -8,12 +8,17 @@ import ./scoring
 
 pub data Pick { piece: Piece, gain: Quarters }
 
-// `step` is the one just before the pick, so it's 0 for round 1.
-pub data Note { step: Step, mine: Pick, best: Pick }
+// `step` is the one just before the pick, so it's 0 for round 1. `scored` is what your piece came
+// to in the final light, in whole points.
+pub data Note { step: Step, mine: Pick, best: Pick, scored: Int }
 
 pub fn Note.missed(self) -> Quarters { @best.gain - @mine.gain }
 
 pub data Review { notes: List<Note>, early_luck: Quarters, late_luck: Quarters }
+
+pub fn Review.total_missed(self) -> Quarters { @notes.sum(note => note.missed()) }
+
+pub fn Review.total_scored(self) -> Int { @notes.sum(note => note.scored) }
 
 pub fn review(finished: Game) -> Review {
   require finished.draft.is_over()
@@ -83,6 +88,12 @@ fn judge(before: Game, piece: Piece) -> Note {
     step: before.draft.step,
     mine,
     best: if masters.gain > mine.gain { masters } else { mine },
+    scored: scoring.scored_by(
+      piece,
+      before.draft.pieces.you,
+      before.setup.request.silhouette(),
+      before.course.light(rounds),
+    ),
   }
 }
 

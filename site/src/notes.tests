@@ -17,10 +17,27 @@ test "mine is the best if it ties, and otherwise a master's piece is" {
   expect found[5].best.piece == piece_at(:comb, 5, 18, turns: 1)
 }
 
+test "a cutout scores its cells in the final light, and none under the moon or off the sun" {
+  hare = review(play(hare_game, steps.spilling_pieces))
+  expect hare.notes.map(note => note.scored) == [0, 23, 20, 19, 16, 13, 7, -13]
+  expect hare.total_missed() == 255 and hare.total_scored() == 85
+
+  teapot = review(play(steps.teapot_tie, steps.teapot_pieces))
+  expect teapot.notes.map(note => note.scored) == [25, 18, 18, 2, 3, 3, 2, 0]
+  expect teapot.total_missed() == 175 and teapot.total_scored() == 71
+}
+
+// Alone on the sun, the Bowl would score 21, the Crescent 14 and the Key 15.
+test "a cell that two cutouts cover counts for the first, so the total is the final score" {
+  found = review(play(hare_game, winning_pieces))
+  expect found.notes.map(note => note.scored) == [0, 23, 20, 20, 16, 13, 12, 7]
+  expect found.total_scored() == 111
+}
+
 fn step_of_biggest(misses: [Quarters]) -> Step? {
   mine = Pick { piece: Piece { cutout: :egg }, gain: -3 }
   found = List.filled_by(misses.size, step => {
-    Note { step, mine, best: Pick { ..mine, gain: misses[step] - 3 } }
+    Note { step, mine, best: Pick { ..mine, gain: misses[step] - 3 }, scored: 0 }
   })
 
   biggest_miss(found)?.step
@@ -87,4 +104,18 @@ test "gains, lucks and expected scores match a plain model, and add up to the fi
 
   expect found.notes.sum(note => note.mine.gain) + found.early_luck + found.late_luck
     == 4 * played.score(:you)
+}
+
+test "what each cutout scored matches a plain model, which gives each lit cell to one cutout" {
+  set_time_limit(3m)
+  played = random_game(each(1..=12))
+  var scored = List.filled(8, 0)
+  for cell in played.course.light(8) {
+    first = played.draft.pieces.you.find_where(piece => piece.cells().has(cell)) else continue
+    scored[first] += if played.setup.request.silhouette().has(cell) { 1 } else { -1 }
+  }
+
+  found = review(played)
+  expect found.notes.map(note => note.scored) == scored
+  expect found.total_scored() == played.score(:you)
 }

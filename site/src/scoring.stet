@@ -59,6 +59,11 @@ pub proof fn tally_counts_pieces(pieces: [Piece], shadow: Region, request: Regio
   claim found.spilled == spills(pieces, request, light)
 }
 
+// What a piece scores over the earlier ones. A cell that they cover has been counted already.
+pub fn scored_by(piece: Piece, earlier: [Piece], request: Region, light: Region) -> Int {
+  tally(shadow_of([piece]).difference(shadow_of(earlier)), request, light).score()
+}
+
 // Paper that lies over other paper, or in the dark, makes no difference. If two heaps of pieces
 // cover the same lit cells, they get the same tally, however many layers each has.
 pub proof fn layers_never_count(

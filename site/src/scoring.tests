@@ -16,6 +16,13 @@ test "overlapping cutouts count each cell once" {
     == Tally { matched: 23, spilled: 3, missed: 2 }
 }
 
+test "a piece scores just the lit cells that no earlier piece covers" {
+  expect scored_by(egg_at(3), [], square, everywhere) == 15
+  expect scored_by(egg_at(3), [egg_at(2)], square, everywhere) == 2 - 3
+  expect scored_by(egg_at(3), [egg_at(3), egg_at(12)], square, everywhere) == 0
+  expect scored_by(egg_at(3), [], square, grid.read_drawing("########")) == 3
+}
+
 test "darkness hides mistakes and successes alike" {
   top_row = grid.read_drawing("########")
   expect tally(shadow_of([egg_at(3)]), square, top_row)

@@ -29,6 +29,19 @@ pub const better_ending: List<Piece> = [
   piece_at(:flag, 2, 18),
 ]
 
+// These end 85, 103, 101. The Wedge ends under the moon, and the Key hangs off the sun.
+pub const spilling_pieces: List<Piece> = [
+  piece_at(:wedge, 9, 5), piece_at(:fish, 14, 15), piece_at(:boot, 9, 19), piece_at(:bowl, 16, 10),
+  piece_at(:ribbon, 10, 16), piece_at(:comb, 3, 17), piece_at(:crescent, 17, 19),
+  piece_at(:key, 10, 23),
+]
+
+// In the deal of teapot_tie, these end 71, 94, 96. The last Bird is wholly off the sun.
+pub const teapot_pieces: List<Piece> = [
+  piece_at(:fan, 15, 10), piece_at(:cloud, 9, 10), piece_at(:bowl, 5, 13), piece_at(:leaf, 21, 11),
+  piece_at(:comb, 0, 9), piece_at(:egg, 24, 13), piece_at(:bird, 10, 7), piece_at(:bird, 0, 0),
+]
+
 pub const winning_notes: List<Text> = [
   "1 | Wedge 0 | Fan +30 | 30",
   "2 | Fish +23 | mine | 0",
