@@ -18,7 +18,8 @@ h2 :global(svg), .mark { color: #ff8598; }
 .notebook :global(:is(th, td)) { min-width: 0; height: 1.8rem; padding: 0 0.25rem; }
 .notebook :global(:is(th, td):first-child) { text-align: center; }
 .notebook :global(tr) { --row-background: var(--plum); }
-.notebook :global(tbody tr:hover) { --row-background: var(--muted); }
+.notebook :global(tbody tr:has(button):hover) { --row-background: var(--muted); }
+.notebook :global(tbody tr:last-child) { color: var(--paper); font-weight: 700; }
 
 .notebook :global(tbody tr:has([aria-current="true"])) {
   --row-background: var(--accent);

@@ -4,21 +4,40 @@ import icons { Icon }
 import extra/data_table
 import ./eclipse { Step, early_veer_step, late_veer_step }
 import ./game { Game }
-import ./notes { Note, Pick }
+import ./notes { Note, Pick, Review }
 import ./outlook { Quarters }
 import ./words
 
-// A note as the table words it.
-data Line { round: Int, mine: Text, best: Text, missed: Text, is_marked: Bool }
+// A note as the table words it, or else the total, which has no step.
+data Line {
+  step: Step? = none,
+  round: Text,
+  mine: Text = "",
+  best: Text = "",
+  missed: Text,
+  scored: Text,
+  is_marked: Bool = false,
+}
+
 Line is fields.Fields
 
 fn line_for(note: Note, marked: Step?) -> Line {
   Line {
-    round: note.step + 1,
+    step: note.step,
+    round: "{note.step + 1}",
     mine: describe(note.mine),
     best: if note.best == note.mine { "mine" } else { describe(note.best) },
     missed: words.points(note.missed()),
+    scored: words.whole_gain(note.scored),
     is_marked: note.step == marked,
+  }
+}
+
+fn total_line(review: Review) -> Line {
+  Line {
+    round: "Total",
+    missed: words.points(review.total_missed()),
+    scored: words.whole_gain(review.total_scored()),
   }
 }
 
@@ -29,13 +48,14 @@ const columns = [
   data_table.column("mine", "Mine", sortable: false, cell_class: "wrap"),
   data_table.column("best", "Best", sortable: false, cell_class: "wrap"),
   data_table.column("missed", "Missed", sortable: false, numeric: true),
+  data_table.column("scored", "Scored", sortable: false, numeric: true),
 ]
 
 pub view Notebook(finished: Game, chosen: Note?, on.choose: Note, on.practice: Step) {
   live review = notes.review(finished)
   live marked = notes.biggest_miss(@review.notes)?.step
-  live lines = @review.notes.map(note => line_for(note, @marked))
-  live table = data_table.table(@lines, line => "{line.round}", columns)
+  live lines = @review.notes.map(note => line_for(note, @marked)) + [total_line(@review)]
+  live table = data_table.table(@lines, line => line.round, columns)
 
   <section class="notebook" aria-label="Notes">
     <h2>
@@ -46,19 +66,19 @@ pub view Notebook(finished: Game, chosen: Note?, on.choose: Note, on.practice: S
         "You missed nothing."
       }
     </h2>
-    <data_table.Table table={@table} label="Each round's expected gains" cards={false}>
+    <data_table.Table table={@table} label="Each round's gains, and what it scored" cards={false}>
       view cell(line, field) {
         if field == "missed" and line.is_marked {
           <span class="mark" role="img" aria-label="Biggest miss">
             <Icon name={icons.triangle_alert}/>
           </span>
         }
-        if field == "round" {
+        if field == "round" and line.step is some(step) {
           <button
             class="plain row-link"
             aria-label="Note {line.round}"
-            aria-current={chosen?.step == line.round - 1}
-            on.click={on.choose(@review.notes[line.round - 1])}
+            aria-current={chosen?.step == step}
+            on.click={on.choose(@review.notes[step])}
           >
             "{line.round}"
           </button>

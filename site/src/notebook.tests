@@ -1,4 +1,4 @@
-import test_tabs { css, role }
+import test_tabs { BrowserTab, css, role }
 import ./steps { hare_game, lucks, note_lines, open_saved, scores, teapot_tie, winning_pieces }
 
 with test_tabs
@@ -19,9 +19,82 @@ test "a master's game misses nothing, and no round is marked" {
   set_time_limit(2m)
   tab = steps.finish(teapot_tie)
   expect scores(tab) == "96, 94, 96"
-  expect tab.texts(css("td:nth-child(2)")).map(mine => "{mine.cut(' ').1 else ""}")
+  expect tab.texts(css("tr:has(button) td:nth-child(2)")).map(mine => "{mine.cut(' ').1 else ""}")
     == ["+28.25", "+19.25", "+13.5", "+12", "+8", "+5", "+5", "+3"]
-  expect note_lines(tab).all(line => line.ends_with("| mine | 0"))
+  expect note_lines(tab)[..8].all(line => line.contains("| mine | 0 |"))
+  expect note_lines(tab)[8] == "Total | | | 0 | +96"
   expect lucks(tab) == ["The moon's luck after round 3 +5.5", "The moon's luck after round 6 −3.5"]
   expect tab.is_visible("You missed nothing.") and tab.count(role(:img, "Biggest miss")) == 0
+}
+
+// The table without its column for the best cutout.
+fn my_lines(tab: BrowserTab) -> List<Text> {
+  tab.texts(css(".notebook td:not(:nth-child(3))")).chunks(4).map(cells => cells.join(" | "))
+}
+
+const spilling_lines: List<Text> = [
+  "1 | Wedge 0 | 30 | 0",
+  "2 | Fish +23 | 0 | +23",
+  "3 | Boot +19.75 | 0.25 | +20",
+  "4 | Bowl +19 | 2.5 | +19",
+  "5 | Ribbon +16 | 0 | +16",
+  "6 | Comb +13 | 3 | +13",
+  "7 | Crescent +7 | 7 | +7",
+  "8 | Key −13 | 21 | −13",
+  "Total |  | 63.75 | +85",
+]
+
+const teapot_lines: List<Text> = [
+  "1 | Fan +27 | 1.25 | +25",
+  "2 | Cloud +18 | 6 | +18",
+  "3 | Bowl +13.25 | 0 | +18",
+  "4 | Leaf +3.5 | 9 | +2",
+  "5 | Comb +3 | 7 | +3",
+  "6 | Egg +1.5 | 8.5 | +3",
+  "7 | Bird +2 | 8 | +2",
+  "8 | Bird 0 | 4 | 0",
+  "Total |  | 43.75 | +71",
+]
+
+test "the notes say what each cutout scored, with a total, and a practice has its own figures" {
+  set_time_limit(3m)
+  tab = open_saved(hare_game, steps.spilling_pieces[..7])
+  expect not tab.is_visible("Scored") and not tab.is_visible("Total")
+  steps.pin_piece(tab, steps.spilling_pieces[7])
+  expect tab.texts(css(".notebook th")) == ["Round", "Mine", "Best", "Missed", "Scored"]
+  expect scores(tab) == "85, 103, 101" and my_lines(tab) == spilling_lines
+  expect tab.texts(css("tr:has(.mark) td:first-child")) == ["1"]
+
+  tab.click("Note 8")
+  tab.click("Practice from here")
+  expect not tab.is_visible("Scored") and not tab.is_visible("Total")
+  steps.pin(tab, "Key", 9, 11)
+  practiced = spilling_lines[..7] + ["8 | Key +1 | 7 | +1", "Total |  | 49.75 | +99"]
+  expect scores(tab) == "99, 103, 101" and my_lines(tab) == practiced
+  tab.reload()
+  expect my_lines(tab) == practiced
+  tab.click("Back to my game")
+  expect my_lines(tab) == spilling_lines
+}
+
+test "Scored is for the end of the game, whatever the replay shows, and Total can't be chosen" {
+  set_time_limit(3m)
+  tab = open_saved(teapot_tie, steps.teapot_pieces)
+  expect scores(tab) == "71, 94, 96" and my_lines(tab) == teapot_lines
+  expect lucks(tab) == ["The moon's luck after round 3 +6.75", "The moon's luck after round 6 −4"]
+
+  tab.type("Replay the eclipse", "1")
+  expect tab.texts(css(".you .score")) == ["30"] and my_lines(tab) == teapot_lines
+  tab.click("Note 3")
+  expect tab.is_visible("After round 2") and my_lines(tab) == teapot_lines
+  tab.click("Shadows only")
+  expect my_lines(tab) == teapot_lines
+  tab.reload()
+  expect my_lines(tab) == teapot_lines
+
+  tab.type("Replay the eclipse", "1")
+  tab.click(css("td", text: "Total"))
+  tab.click(css("td", text: "+71"))
+  expect tab.count(css("[aria-current=true]")) == 0 and tab.is_visible("After round 1")
+  expect tab.count(css(".notebook td button")) == 8
 }

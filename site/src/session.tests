@@ -43,7 +43,8 @@ test "a practice has its own results and notes, and one from those still goes ba
   expect is_practice(tab) and scores(tab) == "117, 102, 101"
   expect tab.texts(css(".results li")).has("111 scored in your real game")
   expect note_lines(tab)[..5] == steps.winning_notes[..5]
-  expect note_lines(tab)[5..8].all(line => line.ends_with("| mine | 0"))
+  expect note_lines(tab)[5..8].all(line => line.contains("| mine | 0 |"))
+  expect note_lines(tab)[8] == "Total | | | 31.75 | +117"
 
   practice(tab, 8)
   expect tab.texts(css(".you .score")) == ["112"]
@@ -62,7 +63,7 @@ test "a practice has its own results and notes, and one from those still goes ba
 test "a practice that wins earns no star, and it and the real game outlast reloads" {
   set_time_limit(3m)
   tab = finish_real_game(losing_pieces)
-  expect note_lines(tab)[7] == "8 | Key −10 | Key +8 | 18"
+  expect note_lines(tab)[7] == "8 | Key −10 | Key +8 | 18 | −10"
   practice(tab, 8)
   tab.reload()
   expect is_practice(tab) and round(tab) == "Round 8 of 8"

@@ -43,18 +43,19 @@ pub const teapot_pieces: List<Piece> = [
 ]
 
 pub const winning_notes: List<Text> = [
-  "1 | Wedge 0 | Fan +30 | 30",
-  "2 | Fish +23 | mine | 0",
-  "3 | Boot +19.75 | Boot +20 | 0.25",
-  "4 | Bowl +20 | Bowl +21.5 | 1.5",
-  "5 | Ribbon +16 | mine | 0",
-  "6 | Comb +13 | Comb +16 | 3",
-  "7 | Crescent +12 | Flag +14 | 2",
-  "8 | Key +7 | Key +8 | 1",
+  "1 | Wedge 0 | Fan +30 | 30 | 0",
+  "2 | Fish +23 | mine | 0 | +23",
+  "3 | Boot +19.75 | Boot +20 | 0.25 | +20",
+  "4 | Bowl +20 | Bowl +21.5 | 1.5 | +20",
+  "5 | Ribbon +16 | mine | 0 | +16",
+  "6 | Comb +13 | Comb +16 | 3 | +13",
+  "7 | Crescent +12 | Flag +14 | 2 | +12",
+  "8 | Key +7 | Key +8 | 1 | +7",
+  "Total | | | 37.75 | +111",
 ]
 
-pub fn piece_at(cutout: Cutout, x: Coordinate, y: Coordinate, turns: QuarterTurns = 0) -> Piece {
-  Piece { cutout, pose: Pose { turns }, pin: Cell { x, y } }
+pub fn piece_at(cutout: Cutout, x: Coordinate, y: Coordinate, turns: QuarterTurns = 0, is_flipped: Bool = false) -> Piece {
+  Piece { cutout, pose: Pose { turns, is_flipped }, pin: Cell { x, y } }
 }
 
 // In deal 3, the moon comes from the north west, and veers left and then right.
@@ -137,8 +138,9 @@ fn figures(tab: BrowserTab, class: Str) -> Text {
   Puppeteer.all.flat_map(who => tab.texts(css(".{who.name} .{class}"))).join(", ")
 }
 
+// The eight notes, and then the total.
 pub fn note_lines(tab: BrowserTab) -> List<Text> {
-  tab.texts(css(".notebook td")).chunks(4).map(cells => cells.join(" | "))
+  tab.texts(css(".notebook td")).chunks(5).map(cells => cells.join(" | ").replace("  ", " "))
 }
 
 pub fn lucks(tab: BrowserTab) -> List<Text> { tab.texts(css(".luck")) }

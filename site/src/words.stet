@@ -17,6 +17,8 @@ pub fn gain(quarters: Quarters) -> Text {
   if quarters > 0 { "+{points(quarters)}" } else { points(quarters) }
 }
 
+pub fn whole_gain(n: Int) -> Text { gain(4 * n) }
+
 pub fn average_gain(total: Int, endings: Int) -> Text { gain(outlook.average(total, endings)) }
 
 // Says where the pack came from, and whether you'll see it again.
