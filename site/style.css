@@ -101,6 +101,11 @@ button.paper[aria-pressed="true"] {
 
 .thumbnail { width: 100%; aspect-ratio: 1; }
 
+/* In a narrow panel, the notes' five columns need some of its margin. */
+@media (max-width: 80rem) {
+  .results { padding-inline: 0.8rem; }
+}
+
 /* In a tall or narrow window, the panel goes under the sky. */
 @media (max-aspect-ratio: 1 / 1), (max-width: 32rem) {
   main {

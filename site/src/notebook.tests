@@ -1,5 +1,9 @@
-import test_tabs { BrowserTab, css, role }
-import ./steps { hare_game, lucks, note_lines, open_saved, scores, teapot_tie, winning_pieces }
+import test_tabs { BrowserTab, css, role, wait }
+import ./cutouts { Piece }
+import ./game { Setup }
+import ./steps {
+  hare_game, lucks, note_lines, open_saved, piece_at, scores, teapot_tie, winning_pieces,
+}
 
 with test_tabs
 
@@ -97,4 +101,52 @@ test "Scored is for the end of the game, whatever the replay shows, and Total ca
   tab.click(css("td", text: "+71"))
   expect tab.count(css("[aria-current=true]")) == 0 and tab.is_visible("After round 1")
   expect tab.count(css(".notebook td button")) == 8
+}
+
+fn expect_table_fits(tab: BrowserTab) {
+  expect not tab.overflows_horizontally(css("html, .results, .notebook :has(> table), th, td"))
+  panel = tab.bounding_box(css(".results"))
+  table_box = tab.bounding_box(css("table"))
+  expect table_box.x >= panel.x and table_box.x + table_box.width <= panel.x + panel.width
+}
+
+test "on a phone that's 320 wide, every column fits, and my sun is in view as I choose notes" {
+  set_time_limit(3m)
+  tab = open_saved(hare_game, steps.spilling_pieces, has_touch_screen: true)
+  tab.set_reduced_motion(true)
+  tab.resize(320, 568)
+  expect_table_fits(tab)
+  for round in [1, 5, 8] {
+    wait(1s)
+    tab.tap("Note {round}")
+    expect tab.texts(css("[aria-current=true]")) == ["{round}"]
+    sun = tab.bounding_box(css(".you .stage"))
+    expect sun.y >= 0.0 and sun.y + sun.height <= tab.bounding_box(css(".results")).y
+    expect sun.width >= 150.0
+    expect_table_fits(tab)
+  }
+}
+
+// These notes have the longest name in both columns, and long figures by the mark and in the total.
+const wide_game = Setup { deal: 60, request: :hare, skill: :novices }
+
+const wide_pieces: List<Piece> = [
+  piece_at(:flag, 18, 4, turns: 1),
+  piece_at(:bell, 19, 19, is_flipped: true),
+  piece_at(:crescent, 18, 13, turns: 3),
+  piece_at(:comb, 22, 23, turns: 1, is_flipped: true),
+  piece_at(:kite, 4, 6),
+  piece_at(:ribbon, 0, 18, turns: 1),
+  piece_at(:leaf, 22, 16, turns: 2),
+  piece_at(:comb, 0, 12, turns: 2),
+]
+
+test "the widest notes fit too, under the sky or in the narrowest panel beside it" {
+  set_time_limit(2m)
+  tab = open_saved(wide_game, wide_pieces)
+  expect note_lines(tab)[8].starts_with("Total | | | 207.25 |")
+  for (width, height) in [(320, 568), (568, 320), (1024, 600), (1281, 600)] {
+    tab.resize(width, height)
+    expect_table_fits(tab)
+  }
 }

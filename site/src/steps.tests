@@ -1,6 +1,6 @@
 // Steps that the page tests share.
 import json { Json }
-import test_tabs { BrowserTab, css, open_tab }
+import test_tabs { BrowserTab, css, open_blank_tab, open_tab }
 import ./cutouts { Cutout, Piece, Pose, QuarterTurns }
 import ./draft { Puppeteer }
 import ./game { Game, Setup }
@@ -100,8 +100,10 @@ pub fn pin_piece(tab: BrowserTab, piece: Piece) {
 }
 
 // Opens a game in which you've pinned these already, which is quicker than playing them.
-pub fn open_saved(setup: Setup, pieces: List<Piece>) -> BrowserTab {
-  tab = open_tab("/")
+pub fn open_saved(setup: Setup, pieces: List<Piece>, has_touch_screen: Bool = false) -> BrowserTab {
+  tab = open_blank_tab()
+  if has_touch_screen { tab.add_touch_screen() }
+  tab.visit("/")
   tab.set_frame_rate(4)
   tab.store(:tab, "game", "\{\"setup\":{json.encode(setup)},\"pieces\":{json.encode(pieces)}}")
   tab.reload()
