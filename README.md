@@ -55,7 +55,8 @@ after round 8.
   window that's 320 wide.
 
 **Play again** is right under the verdict, so it's in view when the results open in a window of 360
-by 640 or larger. It's disabled for their first second, so a double press on Pin can't dismiss them.
+by 640 or larger. For their first second it's disabled, and the replay's slider ignores the pointer,
+so a double press on Pin neither dismisses the verdict nor rewinds the suns.
 
 **Practice.** A chosen note offers Practice from here, which resumes just before that pick, with an
 empty hand and the same moon. The usual rules apply, and the rivals answer your new picks.

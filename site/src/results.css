@@ -33,6 +33,7 @@ li b { min-width: 2rem; color: var(--paper); font: 700 1.2rem var(--serif); text
 .replay { grid-template-columns: 1fr auto; gap: 0; align-items: baseline; }
 .replay input { grid-area: 2 / span 2; }
 .replay small { grid-area: 1 / 2; }
+.is-settling { pointer-events: none; }
 
 @keyframes reveal {
   from { opacity: 0.1; }

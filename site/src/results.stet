@@ -16,7 +16,8 @@ pub view Results(finished: Game, real_score: Int?, edit replay: Replay, on.pract
   var is_settled = false
   var uncopied_link: Text? = none
 
-  // Play again appears about where Pin was, and a double press mustn't dismiss the verdict.
+  // Play again or the slider may appear where Pin was, and a double press mustn't dismiss the
+  // verdict.
   task settle {
     await sleep(1s)
     @is_settled = true
@@ -28,6 +29,9 @@ pub view Results(finished: Game, real_score: Int?, edit replay: Replay, on.pract
       <p class="eyebrow">"Deal {finished.setup.deal}, against {finished.setup.skill.name}"</p>
       <h1 tabindex="-1" autofocus>{words.verdict(finished.leaders(), finished.setup.request)}</h1>
     </div>
+    <button class="primary" disabled={not @is_settled} on.click={await session.leave()}>
+      "Play again"
+    </button>
     <ul>
       <li>
         <b>{words.number(@yours.score())}</b>" "
@@ -39,7 +43,7 @@ pub view Results(finished: Game, real_score: Int?, edit replay: Replay, on.pract
       <li><b>"{@swallowed.matched}"</b>" "<span>"of your matches went under the moon"</span></li>
       <li><b>"{@swallowed.spilled}"</b>" "<span>"of your spills went with them"</span></li>
     </ul>
-    <label class="replay">
+    <label class="replay" class.is-settling={not @is_settled}>
       "Replay the eclipse"
       <input
         type="range"
@@ -67,9 +71,6 @@ pub view Results(finished: Game, real_score: Int?, edit replay: Replay, on.pract
       on.choose={@replay = :before(value)}
       on.practice={on.practice(value)}
     />
-    <button class="primary" disabled={not @is_settled} on.click={await session.leave()}>
-      "Play again"
-    </button>
     <button on.click={@uncopied_link = await links.share(finished.setup)}>
       <Icon name={icons.link}/>"Challenge a friend to this deal"
     </button>

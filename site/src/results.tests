@@ -1,4 +1,4 @@
-import test_tabs { css, open_tab, wait }
+import test_tabs { BrowserTab, css, open_tab, wait }
 import ./steps { open_game, plaque, play_to_lose, play_to_win, read_row, ship_win, teapot_tie }
 
 with test_tabs
@@ -73,4 +73,58 @@ test "a shared win crowns both winners, and the verdict outlasts a reload" {
   // The cutout that's left in your pack can't be picked up.
   tab.press("1")
   expect tab.count(css(".hint span")) == 0
+}
+
+fn expect_play_again_in_view(tab: BrowserTab, width: Int, height: Int) {
+  panel = tab.bounding_box(css(".results"))
+  button = tab.bounding_box("Play again")
+  expect button.x >= 0.0 and button.x + button.width <= F64(width)
+  expect button.y >= panel.y
+    and button.y + button.height <= min(panel.y + panel.height, F64(height))
+}
+
+test "all of Play again is in view when the results open, after a game or a practice" {
+  set_time_limit(4m)
+  (width, height) = each((360, 640), (390, 750), (1366, 650))
+  tab = steps.open_saved(steps.hare_game, steps.spilling_pieces[..7], has_touch_screen: width < 400)
+  tab.resize(width, height)
+  steps.pin(tab, "Key", 10, 23)
+  expect_play_again_in_view(tab, width, height)
+
+  tab.click("Note 8")
+  tab.click("Practice from here")
+  steps.pin(tab, "Key", 9, 11)
+  expect steps.scores(tab) == "99, 103, 101"
+  expect_play_again_in_view(tab, width, height)
+  tab.click("Back to my game")
+  expect_play_again_in_view(tab, width, height)
+}
+
+test "Play again is in view under a practice's long verdict, in the shortest panels" {
+  set_time_limit(3m)
+  (tab, last) = steps.open_last_round(teapot_tie)
+  steps.pin_piece(tab, last)
+  tab.click("Note 8")
+  tab.click("Practice from here")
+  steps.pin_piece(tab, last)
+  expect tab.texts(css("h1")) == ["You and Moth share the applause."]
+  for (width, height) in [(360, 640), (400, 640), (640, 640), (641, 640), (640, 360)] {
+    tab.resize(width, height)
+    expect_play_again_in_view(tab, width, height)
+  }
+}
+
+test "a double press on the last Pin leaves the verdict and the final shadows showing" {
+  set_time_limit(3m)
+  (width, height) = each((360, 640), (1366, 650))
+  tab = steps.open_saved(steps.hare_game, steps.spilling_pieces[..7])
+  tab.resize(width, height)
+  tab.click("Key")
+  tab.double_click("Pin")
+  expect tab.is_disabled("Play again")
+  wait(1s)
+  expect tab.is_enabled("Play again") and tab.is_visible("The final shadows")
+  expect tab.texts(css("h1")) == ["Vesper cast the finest hare."]
+  tab.click("Replay the eclipse")
+  expect tab.is_visible("After round 4")
 }
