@@ -116,7 +116,7 @@ test "on a phone that's 320 wide, every column fits, and my sun is in view as I 
   tab.set_reduced_motion(true)
   tab.resize(320, 568)
   expect_table_fits(tab)
-  for round in [1, 5, 8] {
+  for round in [1, 8, 5] {
     wait(1s)
     tab.tap("Note {round}")
     expect tab.texts(css("[aria-current=true]")) == ["{round}"]
@@ -125,6 +125,10 @@ test "on a phone that's 320 wide, every column fits, and my sun is in view as I 
     expect sun.width >= 150.0
     expect_table_fits(tab)
   }
+
+  wait(1s)
+  tab.tap(css("td", text: "Total"))
+  expect tab.texts(css("[aria-current=true]")) == ["5"]
 }
 
 // These notes have the longest name in both columns, and long figures by the mark and in the total.
@@ -143,7 +147,7 @@ const wide_pieces: List<Piece> = [
 
 test "the widest notes fit too, under the sky or in the narrowest panel beside it" {
   set_time_limit(2m)
-  tab = open_saved(wide_game, wide_pieces)
+  tab = open_saved(wide_game, wide_pieces, has_touch_screen: each(true, false))
   expect note_lines(tab)[8].starts_with("Total | | | 207.25 |")
   for (width, height) in [(320, 568), (568, 320), (1024, 600), (1281, 600)] {
     tab.resize(width, height)
