@@ -51,6 +51,11 @@ pub view Help(on.close) {
           "same forecast. Your gains and the moon's luck add up to your score. Choose a note to see "
           "it on your sun: your piece is striped, and a better one has diamonds."
         </p>
+        <p>
+          "Scored is what each cutout came to in the final light: +1 for each lit cell in the "
+          "request, and −1 for each outside it. Where yours overlap, a cell counts for the one that "
+          "you pinned first, so the total is your score."
+        </p>
       </section>
       <section>
         <h3>"Practice"</h3>

@@ -20,6 +20,7 @@ test "the help explains what the results offer, and fits a phone" {
   tab.resize(320, 568)
   tab.click("How to play")
   expect tab.texts(css(".help h3"))[3..] == ["Expected scores", "Notes", "Practice", "Shadows only"]
+  expect tab.has_text(role(:dialog), "Scored is what each cutout came to in the final light")
   expect not tab.overflows_horizontally(role(:dialog))
   tab.click("On with the show")
   expect not tab.is_visible(role(:dialog))
