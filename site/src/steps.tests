@@ -54,7 +54,13 @@ pub const winning_notes: List<Text> = [
   "Total | | | 37.75 | +111",
 ]
 
-pub fn piece_at(cutout: Cutout, x: Coordinate, y: Coordinate, turns: QuarterTurns = 0, is_flipped: Bool = false) -> Piece {
+pub fn piece_at(
+  cutout: Cutout,
+  x: Coordinate,
+  y: Coordinate,
+  turns: QuarterTurns = 0,
+  is_flipped: Bool = false,
+) -> Piece {
   Piece { cutout, pose: Pose { turns, is_flipped }, pin: Cell { x, y } }
 }
 
