@@ -250,6 +250,7 @@ pub fn Game.leaders(self) -> List<Puppeteer> {
 // The game in which you've pinned these pieces, or none if the rules refuse one of them.
 pub fn replay(setup: Setup, pieces: [Piece]) -> Game? {
   claim if result is some(game) { game.setup == setup and game.draft.pieces.you == pieces }
+  claim if result is some(game) { game.course == Game(setup).course }
 
   var game = Game(setup)
   for piece in pieces {

@@ -2,6 +2,7 @@
 import ./cutouts { Piece }
 import ./eclipse { Step, early_veer_step, late_veer_step, rounds }
 import ./game { Game }
+import ./grid
 import ./outlook { Outlook, Quarters, average, expected_points, gain_is_in_points, total_points }
 import ./rivals
 import ./scoring
@@ -35,6 +36,10 @@ pub fn review(finished: Game) -> Review {
       finished.course.light(rounds),
     )
 
+  // Scored comes from the final light alone, and counts no cell twice.
+  claim every step, note in result.notes { note.scored == scored_in(finished, step) }
+  claim result.total_scored() == final_points(finished, rounds)
+
   proof expectation_goes_from_nothing_to_the_score(finished)
   prove every round in 1..=rounds {
     round == early_veer_step
@@ -44,17 +49,21 @@ pub fn review(finished: Game) -> Review {
     only_veers_bring_luck(finished, round)
   }
 
-  Review {
+  found = Review {
     notes: List.filled_by(rounds, step => note_at(finished, step)),
     early_luck: luck(finished, early_veer_step),
     late_luck: luck(finished, late_veer_step),
   }
+
+  proof total_is_the_final_score(finished, found)
+  found
 }
 
 fn note_at(played: Game, step: Step) -> Note {
   require step < played.draft.step
   claim result == judge(played.rewound(step), played.draft.pieces.you[step])
   claim result.mine.gain == expectation(played, step + 1, step) - expectation(played, step, step)
+  claim result.scored == scored_in(played, step)
 
   judge(played.rewound(step), played.draft.pieces.you[step])
 }
@@ -62,6 +71,12 @@ fn note_at(played: Game, step: Step) -> Note {
 fn judge(before: Game, piece: Piece) -> Note {
   spec endings = before.course.endings(before.draft.step).size
   claim result.step == before.draft.step and result.mine.piece == piece
+  claim result.scored == scoring.new_points(
+    piece,
+    before.draft.pieces.you,
+    before.setup.request.silhouette(),
+    before.course.light(rounds),
+  )
   claim endings is 1 | 2 | 4
   claim result.mine.gain * endings == 4 * total_gain(before, piece)
   claim result.best.gain * endings == 4 * total_gain(before, result.best.piece)
@@ -107,6 +122,91 @@ spec fn total_gain(before: Game, piece: Piece) -> Int {
   endings = before.course.endings(before.draft.step)
   total_points(before.draft.pieces.you + [piece], request, endings)
     - total_points(before.draft.pieces.you, request, endings)
+}
+
+// What the piece that you pinned at a step scores in the final light, over your earlier ones.
+spec fn scored_in(played: Game, step: Step) -> Int {
+  opaque
+
+  pieces = played.draft.pieces.you
+  scoring.new_points(
+    pieces[step],
+    pieces[..step],
+    played.setup.request.silhouette(),
+    played.course.light(rounds),
+  )
+}
+
+proof fn total_is_the_final_score(finished: Game, found: Review) {
+  require finished.draft.is_over() and found.notes.size == rounds
+  require every step, note in found.notes { note.scored == scored_in(finished, step) }
+  claim found.notes.sum(note => note.scored) == final_points(finished, rounds)
+
+  prove every step in 0..rounds {
+    scored_in(finished, step) == final_points(finished, step + 1) - final_points(finished, step)
+  } by {
+    scored_adds_up(finished, step)
+  }
+
+  prove final_points(finished, 0) == 0
+}
+
+proof fn scored_adds_up(played: Game, step: Step) {
+  require step < played.draft.step
+  claim scored_in(played, step) == final_points(played, step + 1) - final_points(played, step)
+
+  pieces = played.draft.pieces.you
+  prove pieces[..step + 1] == pieces[..step] + [pieces[step]]
+  scoring.new_points_add_up(
+    pieces[step],
+    pieces[..step],
+    played.setup.request.silhouette(),
+    played.course.light(rounds),
+  )
+}
+
+// What your first few pieces score in the final light.
+spec fn final_points(played: Game, pinned: Step) -> Int {
+  opaque
+
+  scoring.points(
+    played.draft.pieces.you[..pinned],
+    played.setup.request.silhouette(),
+    played.course.light(rounds),
+  )
+}
+
+// Paper that ends under the moon or off the sun makes no difference. If two games' cutouts differ
+// only there, or not at all, each round scored the same in both.
+pub proof fn only_lit_paper_is_scored(one: Game, other: Game, step: Step) {
+  require one.draft.is_over() and other.draft.is_over() and step < rounds
+  require one.setup.request == other.setup.request and one.course == other.course
+  require every round in 0..=step {
+    every cell in grid.sun {
+      (any past in 0..=rounds { one.course.moon(past).hides(cell) })
+        or one.draft.pieces.you[round].cells().has(cell)
+          == other.draft.pieces.you[round].cells().has(cell)
+    }
+  }
+
+  claim scored_in(one, step) == scored_in(other, step)
+
+  (yours, theirs) = (one.draft.pieces.you, other.draft.pieces.you)
+  light = one.course.light(rounds)
+  prove every round in 0..=step {
+    every cell in light {
+      yours[round].cells().has(cell) == theirs[round].cells().has(cell)
+    }
+  }
+
+  prove every cell in light {
+    scoring.covers(yours[..step], cell) == scoring.covers(theirs[..step], cell)
+  }
+
+  prove every cell in light {
+    scoring.is_new(cell, yours[step], yours[..step])
+      == scoring.is_new(cell, theirs[step], theirs[..step])
+  }
 }
 
 // Returns none if nothing was missed.

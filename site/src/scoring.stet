@@ -61,7 +61,36 @@ pub proof fn tally_counts_pieces(pieces: [Piece], shadow: Region, request: Regio
 
 // What a piece scores over the earlier ones. A cell that they cover has been counted already.
 pub fn scored_by(piece: Piece, earlier: [Piece], request: Region, light: Region) -> Int {
-  tally(shadow_of([piece]).difference(shadow_of(earlier)), request, light).score()
+  claim result == new_points(piece, earlier, request, light)
+
+  uncounted = shadow_of([piece]).difference(shadow_of(earlier))
+  prove every cell: Cell { uncounted.has(cell) == is_new(cell, piece, earlier) }
+  tally(uncounted, request, light).score()
+}
+
+pub spec fn new_points(piece: Piece, earlier: [Piece], request: Region, light: Region) -> Int {
+  light.keys().count(cell => is_new(cell, piece, earlier) and request.has(cell))
+    - light.keys().count(cell => is_new(cell, piece, earlier) and not request.has(cell))
+}
+
+pub spec fn is_new(cell: Cell, piece: Piece, earlier: [Piece]) -> Bool {
+  piece.cells().has(cell) and not covers(earlier, cell)
+}
+
+pub proof fn new_points_add_up(piece: Piece, earlier: [Piece], request: Region, light: Region) {
+  claim points(earlier + [piece], request, light)
+    == points(earlier, request, light) + new_points(piece, earlier, request, light)
+
+  prove every cell: Cell {
+    covers(earlier + [piece], cell) == (covers(earlier, cell) or piece.cells().has(cell))
+  }
+
+  prove matches(earlier + [piece], request, light)
+    == matches(earlier, request, light)
+      + light.keys().count(cell => is_new(cell, piece, earlier) and request.has(cell))
+  prove spills(earlier + [piece], request, light)
+    == spills(earlier, request, light)
+      + light.keys().count(cell => is_new(cell, piece, earlier) and not request.has(cell))
 }
 
 // Paper that lies over other paper, or in the dark, makes no difference. If two heaps of pieces

@@ -65,6 +65,7 @@ pub fn restore(setup: Setup, pieces: [Piece], practice_pieces: List<Piece>?) -> 
     restored.real.setup == setup and restored.real.draft.pieces.you == pieces
   }
 
+  claim if result is some(restored) { restored.real.course == Game(setup).course }
   claim if result?.practice is some(practice) { practice_pieces == practice.draft.pieces.you }
 
   real = try game.replay(setup, pieces)
