@@ -156,7 +156,6 @@ proof fn scored_adds_up(played: Game, step: Step) {
   claim scored_in(played, step) == final_points(played, step + 1) - final_points(played, step)
 
   pieces = played.draft.pieces.you
-  prove pieces[..step + 1] == pieces[..step] + [pieces[step]]
   scoring.new_points_add_up(
     pieces[step],
     pieces[..step],

@@ -81,10 +81,7 @@ pub proof fn new_points_add_up(piece: Piece, earlier: [Piece], request: Region, 
   claim points(earlier + [piece], request, light)
     == points(earlier, request, light) + new_points(piece, earlier, request, light)
 
-  prove every cell: Cell {
-    covers(earlier + [piece], cell) == (covers(earlier, cell) or piece.cells().has(cell))
-  }
-
+  // The matches and the spills each grow by just the piece's new cells.
   prove matches(earlier + [piece], request, light)
     == matches(earlier, request, light)
       + light.keys().count(cell => is_new(cell, piece, earlier) and request.has(cell))
