@@ -138,8 +138,8 @@ These hold for every input, in any call that returns.
   that game's request and rivals. A request's stars are for the hardest rivals among its wins. A new
   win never takes a star away, or gives one to another request, and merging two records keeps just
   the wins of both. Storing them is only tested. (`wins.stet`)
-- **A restored game** has the saved setup and just your saved pieces. That a fair save is accepted,
-  and that the rivals pin the same pieces again, is only tested. (`game.replay`)
+- **A restored game** has the saved setup, that deal's moon and just your saved pieces. That a fair
+  save is accepted, and that the rivals pin the same pieces again, is only tested. (`game.replay`)
 - **An expected score** is exactly the points of the pieces pinned by then, averaged over the endings
   that were then possible. Two moons that differ only in a later veer have the same endings, so no
   gain or expected score uses a veer that hadn't happened. (`Game.expected_score`, `eclipse.stet`)
@@ -150,6 +150,12 @@ These hold for every input, in any call that returns.
   eight gains and two lucks add up to your final score. The biggest miss is the earliest of the
   largest, and there's none just when you missed nothing. Which of several equally good pieces is
   shown is only tested. (`notes.stet`, `Game.play`, `Game.rewound`)
+- **Scored** counts a cutout's cells in the final light that none of your earlier ones covers, a
+  point up inside the request and a point down outside it. The eight figures add up to your final
+  score. They depend only on the request, the moon, and where your cutouts cover what stays lit, so
+  paper under the moon or off the sun never changes one. That the page shows those figures, whatever
+  you do with the replay, a practice or a reload, is only tested, as is the total of Missed.
+  (`notes.stet`, `scoring.scored_by`)
 - **A practice** begins as the game stood before the chosen pick, and has the real game's setup and
   moon. Beginning, playing or ending one leaves the real game as it was, and none of its rounds earns
   a win, while a real game's last round earns what it should. Restored, each has just its own saved
@@ -184,8 +190,9 @@ These have no claims:
   the mouse, touch and keys, windows from 320 by 200 up, and which notes are struck. Its tests read
   back the figures that it shows, and from the canvas's pixels, dots and rows of cells of each
   request.
-- What the results show: the notes' words, a chosen note's pieces, Shadows only, and that your sun
-  stays in view on a phone. The pieces' marks and the plain cells are read back from the pixels.
+- What the results show: the notes' words, the Total line, a chosen note's pieces and Shadows only.
+  The pieces' marks and the plain cells are read back from the pixels. Also that the table fits and
+  your sun stays in view on a phone, that Play again is in view, and a double press on Pin.
 - The rules of aiming. Games with a random mix of mouse, keys and fingers are compared with a plain
   model after every step.
 
