@@ -113,62 +113,64 @@ cutout there.
 
 ## What's proved
 
-These hold for every input, in any call that returns.
+These hold for every input, in any call that returns. They're about the rules. That the page hands
+the rules what you chose, shows their answers, and saves and reads back games and wins is only
+tested.
 
-- **The draft.** In each round of a game, every pack loses exactly the cutout that its holder
-  pinned, and the rest go to the next puppeteer. Everyone's earlier pieces stay where they were, and
-  the request, the rivals and the moon's course don't change. A round is refused just when your pick
-  isn't in your pack or the game is over, and then nothing changes. Each pack is dealt nine different
-  cutouts, and a deal's number alone decides the packs and the moon. (`game.stet`, `draft.stet`)
-- **The score.** A puppeteer's matches and spills are the cells that their own pieces cover in that
-  round's light, inside and outside this game's request. That goes for earlier rounds too. Each cell
-  counts once, however many cutouts overlap on it. The possible score is the request's lit cells,
-  and only an exact likeness of those gets it. What went under the moon is counted in the same way,
-  on the sun's dark cells. The winners are just those whom nobody outscores, and there's always at
-  least one. (`Game.score`, `Game.tally`, `Game.swallowed`, `Game.leaders`, `scoring.stet`)
-- **The moon.** A cell that has gone dark is never lit again. The forecast lists just the courses
-  that fit where the moon has been so far, once each, so it has the true one and gives nothing away.
-  Each ending is the light that one of those leaves after the last round. (`eclipse.stet`)
-- **The rivals.** In each round of a game, a rival pins a piece that their pack and skill allow, and
-  no other such piece would give them more points. That counts their own pieces against this game's
-  request, over the forecast's endings. An expected gain is exactly what a piece adds to those
-  points, and the gain "right now" is the same for this round's light. (`Game.play`, `Game.outlook`,
-  `Game.present_outlook`, `rivals.stet`, `outlook.stet`)
+- **The draft.** Each pack is dealt nine different cutouts, and a deal's number alone decides the
+  packs and the moon. In each round, every pack loses exactly the cutout that its holder pinned, and
+  the rest go to the next puppeteer. A round never moves an earlier piece, or changes the request,
+  the rivals or the moon's course. It's refused just when your pick isn't in your pack or the game is
+  over, and then nothing changes. (`game.stet`, `draft.stet`)
+- **The score.** In every round, a puppeteer's matches are the lit cells that their pieces cover
+  inside the request, and their spills are those outside it. Each cell counts once, however many
+  cutouts overlap on it. What went under the moon is counted in the same way, on the dark cells. The
+  possible score is the number of lit cells in the request, and only an exact likeness gets it. The
+  winners are just those whom nobody outscores, and there's always at least one. (`Game.score`,
+  `Game.tally`, `Game.swallowed`, `Game.leaders`, `scoring.stet`)
+- **The moon.** A cell that has gone dark is never lit again. The forecast lists every course that
+  fits where the moon has been so far, once each, and no others. So it includes the true course,
+  without giving it away. An *ending* is the light that one of those courses leaves after the last
+  round. (`eclipse.stet`)
+- **Expected scores and gains.** An expected score is exactly the final score of the pieces pinned
+  so far, averaged over the endings that were then possible. An expected gain is what one more piece
+  adds to that. Neither uses a veer that hadn't happened. The gain "right now" is what the piece adds
+  in this round's light. (`Game.expected_score`, `Game.outlook`, `Game.present_outlook`,
+  `outlook.stet`, `eclipse.stet`)
+- **The rivals.** In each round, a rival pins a piece that their pack and skill allow, and no other
+  such piece has a larger expected gain for them. (`Game.play`, `rivals.stet`)
+- **The notes.** A note gives the expected gains of your piece and of the best, as the game stood
+  when you picked. The best is yours unless a piece from your pack gains more, and nothing in that
+  pack beats it in any place or pose. A luck is how much its veer changed your expected score, and
+  your eight gains and two lucks add up to your final score. The biggest miss is the earliest note
+  with the largest Missed, and there's none just when no Missed is above 0. Working out Missed and
+  its total is only tested, as is which of several equally good pieces is shown. (`notes.stet`,
+  `Game.play`, `Game.rewound`)
+- **Scored** counts a cutout's cells in the final light that none of your earlier cutouts covers: a
+  point up inside the request, and a point down outside it. Paper that ends under the moon or off the
+  sun never changes it. The eight figures add up to your final score. (`notes.stet`,
+  `scoring.scored_by`)
 - **The stars.** A game earns a win just when it's over and nobody outscores you, and the win is for
   that game's request and rivals. A request's stars are for the hardest rivals among its wins. A new
-  win never takes a star away, or gives one to another request, and merging two records keeps just
-  the wins of both. Storing them is only tested. (`wins.stet`)
-- **A restored game** has the saved setup, that deal's moon and just your saved pieces. That a fair
-  save is accepted, and that the rivals pin the same pieces again, is only tested. (`game.replay`)
-- **An expected score** is exactly the points of the pieces pinned by then, averaged over the endings
-  that were then possible. Two moons that differ only in a later veer have the same endings, so no
-  gain or expected score uses a veer that hadn't happened. (`Game.expected_score`, `eclipse.stet`)
-- **The notes.** Each round's note judges your piece in the very game in which you picked it. Its
-  gains are exactly what the two pieces would add to your expected score. The best is yours or comes
-  from your pack, no piece from that pack beats it in any place or pose, and it's yours unless it
-  gains more. A luck is the change that its veer made to the expected score of your pieces, and your
-  eight gains and two lucks add up to your final score. The biggest miss is the earliest of the
-  largest, and there's none just when you missed nothing. Which of several equally good pieces is
-  shown is only tested. (`notes.stet`, `Game.play`, `Game.rewound`)
-- **Scored** counts a cutout's cells in the final light that none of your earlier ones covers, a
-  point up inside the request and a point down outside it. The eight figures add up to your final
-  score. They depend only on the request, the moon, and where your cutouts cover what stays lit, so
-  paper under the moon or off the sun never changes one. That the page shows those figures, whatever
-  you do with the replay, a practice or a reload, is only tested, as is the total of Missed.
-  (`notes.stet`, `scoring.scored_by`)
-- **A practice** begins as the game stood before the chosen pick, and has the real game's setup and
-  moon. Beginning, playing or ending one leaves the real game as it was, and none of its rounds earns
-  a win, while a real game's last round earns what it should. Restored, each has just its own saved
-  pieces. Writing them to the save is only tested. (`sitting.stet`)
+  win never takes a star away, or gives one to another request. Merging two records of wins loses
+  none and adds none. (`wins.stet`)
+- **A practice** begins as the game stood before the chosen pick, and keeps the real game's deal,
+  request, rivals and moon. It never earns a win, and beginning, playing or ending it leaves the real
+  game as it was. (`sitting.stet`)
+- **A restored game or practice** has the saved deal, request and rivals, that deal's moon, and just
+  the pieces that you saved in it. That a valid save of either is accepted, and that the rivals pin
+  the same pieces again, is only tested. (`game.replay`, `sitting.restore`)
 
 These also rely on Stet's experimental model of a page.
 
-- **Leaving.** No handler starts a real game, goes back from a practice or forgets the save, unless
-  it found no unfinished game or practice, or you agreed to a question. Finding that game is only
-  tested. (`app.stet`)
-- **A new win** is handed to the save only if the round that was just played earned it. (`app.stet`)
-- **A link** is said to be copied only if it was, and is otherwise handed back to be shown. Its text
-  and its field are only tested. (`links.stet`)
+- **Leaving.** Beginning a game, Leave, Play again and Back to my game go ahead only if the page
+  finds no unfinished game or practice, or you say yes to its question. Finding that game is only
+  tested, and it's not proved that nothing else replaces your save. After the browser's Back, an
+  unfinished game can be lost without a question: see REVIEWS.md. (`app.stet`)
+- **A new win** is recorded only if the round that was just played earned it. That every earned win
+  is recorded is only tested. (`app.stet`)
+- **A link** is said to be copied only if the browser reports that it was. What the link says, and
+  that it's otherwise shown in a field, is only tested. (`links.stet`)
 
 ## What's only tested
 
