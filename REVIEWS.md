@@ -64,3 +64,46 @@ Presses up to 0.45 seconds apart did no harm.
 - **Should Enter pin wherever the focus is?** README.md says that Enter pins, but it does so only
   while the sun has the focus. After a click on the sky it does nothing, and after a click on Turn it
   presses Turn again. An arrow key gives the focus back.
+
+## 2027-01-08, a second review, of feed753
+
+The code is the same as above, so those two bugs stand, and I didn't try them again. I drove the built
+site in headless Chromium. These all held:
+
+- The rivals, in 72 games against a separate model that plays them, with every request and skill, 28
+  of the moon's 32 courses and ten shared wins. All three plaques agreed at every step of the replay,
+  and so did the verdicts. The model took each deal's packs and course from the program.
+- About 2,900 random steps through games, notes, practices, dialogs, reloads and resizes. The page
+  always matched its save, no practice changed the real game, and nothing panicked.
+- Sixteen games in one tab by keys alone, with no pile-up of elements or canvases.
+- A whole game with storage blocked, Caps Lock, the number pad, a held Enter, the other mouse buttons,
+  two fingers, a long press, and turning the phone during a slide.
+
+### Bugs
+
+**3. A double click that closes a dialog also pins the held cutout, for good.** Use a mouse, in a
+window of 1920 by 1080.
+
+1. Open `/?deal=3&request=hare&rivals=novices`, and begin.
+2. Click the Fan, and press Left once and Down three times. It shows +30 right now.
+3. Click Leave the game, and double-click the middle of Stay.
+
+*Right:* it's still round 1, with the Fan in your hand, as it is after a single click. You only
+answered a question, and Stay is the answer that should cost you nothing. A pin can't be taken back.
+
+*Seen:* the Fan is pinned at (22, 16), where Stay was. It's round 2, you have −23, and a reload keeps
+that. Clicks 0.15, 0.35 and 0.6 seconds apart all did it.
+
+It happens wherever Stay lies over your sun, as it also does at 1920 by 950 and 2560 by 1300, but not
+at 1366 by 768. In that window the help does it instead: in step 3, open How to play, and close it by
+a double click on the strip of sun to its left, halfway down. The Fan is pinned at (1, 12), for −22.
+
+### For the owner to decide
+
+- **Should the results fit with larger text?** With the browser's font at 24 pixels in place of 16, a
+  practice's results at 360 by 640 have Play again out of view, and the notes scroll sideways. At 20
+  pixels both are right there, but the notes scroll sideways at 320 by 568.
+- **Should the keys work in every layout?** With a Russian layout, the R and F keys neither turn nor
+  flip. With a French one, the number row picks a card only with Shift. I emulated both.
+- **May the toolbar cover the top of the sun on a small phone?** At 320 by 568, a tap on (16, 1) opens
+  the help, and at 568 by 320 so does one on (12, 0). Both are on the sun's disc.
