@@ -1,0 +1,80 @@
+#!/usr/bin/env node
+// The browser's Back and Forward, where they bring back a page that was kept.
+import assert from "node:assert/strict";
+import { withChromium } from "./chromium.mjs";
+
+const teapotLink = "/?deal=999999&request=teapot&rivals=masters";
+
+const harePins = [
+  ["Wedge", 9, 5], ["Fish", 14, 15], ["Boot", 9, 19], ["Bowl", 16, 11], ["Ribbon", 10, 16],
+  ["Comb", 3, 17], ["Crescent", 16, 18], ["Key", 21, 15],
+];
+
+const teapotPins = [
+  ["Fan", 15, 10], ["Cloud", 9, 10], ["Bowl", 5, 13], ["Leaf", 21, 11], ["Comb", 0, 9],
+];
+
+// Chromium keeps the page of a game that came from a link only once it's been reloaded.
+async function playHare(tab, rounds) {
+  await tab.visit("/?deal=3&request=hare&rivals=novices");
+  await tab.click("Begin the eclipse");
+  for (const pin of harePins.slice(0, rounds)) await tab.pin(...pin);
+  await tab.reload();
+}
+
+async function goToKeptPage(tab, distance) {
+  assert(await tab.go(distance), "Chromium didn't keep the page, so nothing was tested.");
+}
+
+const tests = {
+  async "Back shows the newer game, and leaving it asks first"(tab) {
+    await playHare(tab, 8);
+    await tab.visit(teapotLink);
+    await tab.click("Begin the eclipse");
+    for (const pin of teapotPins) await tab.pin(...pin);
+    await goToKeptPage(tab, -1);
+    assert.equal(await tab.standing(), "Round 6 of 8: 80, 89, 96");
+    await tab.click("Leave the game");
+    await tab.click("Stay");
+    await tab.pin("Egg", 24, 13);
+    assert.equal(await tab.standing(), "Round 7 of 8: 83, 95, 102");
+    await tab.go(1);
+    assert.equal(await tab.standing(), "Round 7 of 8: 83, 95, 102");
+    await tab.reload();
+    assert.equal(await tab.standing(), "Round 7 of 8: 83, 95, 102");
+  },
+
+  async "Back doesn't take back the last pin"(tab) {
+    await playHare(tab, 7);
+    await tab.visit(teapotLink);
+    await tab.click("Begin the eclipse");
+    await tab.click("Stay");
+    await tab.pin("Key", 21, 15);
+    await goToKeptPage(tab, -1);
+    assert.equal(await tab.standing(), "Vesper cast the finest hare.: 94, 103, 101");
+    assert.deepEqual(await tab.texts(".name"), []);
+    await tab.visit(teapotLink);
+    assert.deepEqual(await tab.texts(".stars"), ["☆☆☆", "☆☆☆", "☆☆☆"]);
+  },
+
+  async "Back doesn't bring back a game that was left"(tab) {
+    await playHare(tab, 3);
+    await tab.visit(teapotLink);
+    await tab.click("Begin the eclipse");
+    await tab.click("Leave");
+    await tab.pin("Fan", 15, 10);
+    await goToKeptPage(tab, -1);
+    assert.equal(await tab.standing(), "Round 2 of 8: 30, 27, 27");
+  },
+};
+
+await withChromium(async (openTab) => {
+  for (const [title, test] of Object.entries(tests)) {
+    try {
+      await test(await openTab());
+    } catch (error) {
+      console.error(`FAILED: ${title}\n${error.message}`);
+      process.exitCode = 1;
+    }
+  }
+});

@@ -1,0 +1,189 @@
+// Drives the built site in a real Chromium. A page test's tab loads the page afresh on Back, where a
+// browser brings back the one that it kept.
+import { spawn } from "node:child_process";
+import { once } from "node:events";
+import { mkdtemp, readFile, rm } from "node:fs/promises";
+import { createServer } from "node:http";
+import { tmpdir } from "node:os";
+import { extname, join } from "node:path";
+import { setTimeout as sleep } from "node:timers/promises";
+
+const types = { ".html": "text/html", ".js": "text/javascript", ".css": "text/css" };
+
+async function serve(request, response) {
+  const { pathname } = new URL(request.url, "http://localhost");
+  const name = pathname === "/" ? "index.html" : pathname;
+  const body = await readFile(join(process.env.SITE, name)).catch(() => null);
+  response.writeHead(body ? 200 : 404, { "content-type": types[extname(name)] ?? "text/plain" });
+  response.end(body);
+}
+
+// Returns a function that sends one command of the DevTools protocol, and waits for its answer.
+function connect(chromium) {
+  const waiting = new Map();
+  let lastId = 0;
+  let unread = "";
+  chromium.stdio[4].setEncoding("utf8").on("data", (text) => {
+    const messages = (unread + text).split("\0");
+    unread = messages.pop();
+    for (const message of messages.map((each) => JSON.parse(each))) {
+      waiting.get(message.id)?.(message);
+    }
+  });
+
+  return async (method, params = {}, sessionId) => {
+    const id = ++lastId;
+    chromium.stdio[3].write(JSON.stringify({ id, method, params, sessionId }) + "\0");
+    const { result, error } = await new Promise((resolve) => waiting.set(id, resolve));
+    if (error) throw new Error(`${method}: ${error.message}`);
+    return result;
+  };
+}
+
+// Calls `run` with a function that opens a tab, with storage of its own.
+export async function withChromium(run) {
+  const server = createServer(serve).listen(0, "127.0.0.1");
+  const profile = await mkdtemp(join(tmpdir(), "eclipse-"));
+  const flags = ["--headless", "--remote-debugging-pipe", "--mute-audio", "--disable-gpu"];
+
+  // Chromium won't start as root with its sandbox on.
+  if (process.getuid() === 0) flags.push("--no-sandbox");
+  const chromium = spawn(
+    process.env.CHROME_PATH ?? "chromium",
+    [...flags, "--force-prefers-reduced-motion", `--user-data-dir=${profile}`],
+    { stdio: ["ignore", "ignore", "ignore", "pipe", "pipe"] },
+  );
+
+  const send = connect(chromium);
+  try {
+    await run(async () => {
+      const { browserContextId } = await send("Target.createBrowserContext");
+      const target = await send("Target.createTarget", { url: "about:blank", browserContextId });
+      const { sessionId } = await send("Target.attachToTarget", { ...target, flatten: true });
+      return new Tab(
+        (method, params) => send(method, params, sessionId),
+        `http://127.0.0.1:${server.address().port}`,
+      );
+    });
+  } finally {
+    send("Browser.close");
+    await once(chromium, "exit");
+    server.close();
+    await rm(profile, { recursive: true, force: true, maxRetries: 10 });
+  }
+}
+
+class Tab {
+  constructor(send, origin) {
+    Object.assign(this, { send, origin });
+  }
+
+  // Runs a function in the page.
+  async ask(question, ...args) {
+    const { result, exceptionDetails } = await this.send("Runtime.evaluate", {
+      expression: `(${question})(...${JSON.stringify(args)})`,
+      returnByValue: true,
+      awaitPromise: true,
+    });
+    if (exceptionDetails) throw new Error(exceptionDetails.exception.description);
+    return result.value;
+  }
+
+  async settle() {
+    await this.ask(() => new Promise((done) => requestAnimationFrame(() => setTimeout(done))));
+  }
+
+  // Takes a step that leaves the page, and returns whether the next one is a page that was kept.
+  async navigate(method, params) {
+    await this.ask(() => {
+      window.arrival = "leaving";
+      addEventListener("pageshow", (event) => event.persisted && (window.arrival = "kept"));
+      addEventListener("popstate", () => (window.arrival = "kept"));
+    });
+    await this.send(method, params);
+    for (let tries = 0; tries < 2400; tries++) {
+      const arrival = await this.ask(
+        () => document.querySelector(".panel") && (window.arrival ?? "loaded"),
+      ).catch(() => null);
+      if (arrival === "kept" || arrival === "loaded") {
+        await this.settle();
+        return arrival === "kept";
+      }
+
+      await sleep(25);
+    }
+
+    throw new Error(`No page came after ${method}.`);
+  }
+
+  visit(address) {
+    return this.navigate("Page.navigate", { url: this.origin + address });
+  }
+
+  reload() {
+    return this.navigate("Page.reload");
+  }
+
+  // Back is -1, and Forward is 1.
+  async entry(distance) {
+    const { currentIndex, entries } = await this.send("Page.getNavigationHistory");
+    const entry = entries[currentIndex + distance];
+    return entry?.url.startsWith(this.origin) ? entry : undefined;
+  }
+
+  async go(distance) {
+    const { id } = await this.entry(distance);
+    return this.navigate("Page.navigateToHistoryEntry", { entryId: id });
+  }
+
+  async clickAt({ x, y }) {
+    for (const type of ["mouseMoved", "mousePressed", "mouseReleased"]) {
+      const press = type === "mouseMoved" ? {} : { button: "left", clickCount: 1 };
+      await this.send("Input.dispatchMouseEvent", { type, x, y, ...press });
+    }
+
+    await this.settle();
+  }
+
+  // Where the middle of a button is. A card's label leaves out its number.
+  find(label) {
+    return this.ask((label) => {
+      const button = [...document.querySelectorAll("button")].find(
+        (each) => (each.ariaLabel ?? each.textContent.replace(/^\d/, "").trim()) === label,
+      );
+      if (!button) throw new Error(`There's no button called ${label}.`);
+      button.scrollIntoView({ block: "nearest" });
+      const { x, y, width, height } = button.getBoundingClientRect();
+      return { x: x + width / 2, y: y + height / 2 };
+    }, label);
+  }
+
+  async click(label) {
+    await this.clickAt(await this.find(label));
+  }
+
+  cell(column, row) {
+    return this.ask((column, row) => {
+      const { x, y, width } = document.querySelector("#sun").getBoundingClientRect();
+      return { x: x + ((column + 0.5) * width) / 25, y: y + ((row + 0.5) * width) / 25 };
+    }, column, row);
+  }
+
+  async pin(card, column, row) {
+    await this.click(card);
+    await this.clickAt(await this.cell(column, row));
+  }
+
+  texts(selector) {
+    return this.ask(
+      (selector) => [...document.querySelectorAll(selector)].map((each) => each.textContent.trim()),
+      selector,
+    );
+  }
+
+  // The heading, and the scores of you, Vesper and Moth.
+  async standing() {
+    const [vesper, you, moth] = await this.texts(".score");
+    return `${await this.texts("h1")}: ${you}, ${vesper}, ${moth}`;
+  }
+}
