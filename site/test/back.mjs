@@ -1,7 +1,7 @@
 #!/usr/bin/env node
 // The browser's Back and Forward, where they bring back a page that was kept.
 import assert from "node:assert/strict";
-import { withChromium } from "./chromium.mjs";
+import { runTests } from "./chromium.mjs";
 
 const teapotLink = "/?deal=999999&request=teapot&rivals=masters";
 
@@ -68,13 +68,4 @@ const tests = {
   },
 };
 
-await withChromium(async (openTab) => {
-  for (const [title, test] of Object.entries(tests)) {
-    try {
-      await test(await openTab());
-    } catch (error) {
-      console.error(`FAILED: ${title}\n${error.message}`);
-      process.exitCode = 1;
-    }
-  }
-});
+await runTests(tests);

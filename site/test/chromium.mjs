@@ -40,8 +40,8 @@ function connect(chromium) {
   };
 }
 
-// Calls `run` with a function that opens a tab, with storage of its own.
-export async function withChromium(run) {
+// `tests` has a function for each title. Each gets a tab, with storage of its own.
+export async function runTests(tests) {
   const server = createServer(serve).listen(0, "127.0.0.1");
   const profile = await mkdtemp(join(tmpdir(), "eclipse-"));
   const flags = ["--headless", "--remote-debugging-pipe", "--mute-audio", "--disable-gpu"];
@@ -56,15 +56,20 @@ export async function withChromium(run) {
 
   const send = connect(chromium);
   try {
-    await run(async () => {
+    for (const [title, test] of Object.entries(tests)) {
       const { browserContextId } = await send("Target.createBrowserContext");
       const target = await send("Target.createTarget", { url: "about:blank", browserContextId });
       const { sessionId } = await send("Target.attachToTarget", { ...target, flatten: true });
-      return new Tab(
+      const tab = new Tab(
         (method, params) => send(method, params, sessionId),
         `http://127.0.0.1:${server.address().port}`,
       );
-    });
+      await test(tab).catch((error) => {
+        console.error(`FAILED: ${title}\n${error.message}`);
+        process.exitCode = 1;
+      });
+      await send("Target.disposeBrowserContext", { browserContextId });
+    }
   } finally {
     send("Browser.close");
     await once(chromium, "exit");
@@ -91,6 +96,11 @@ class Tab {
 
   async settle() {
     await this.ask(() => new Promise((done) => requestAnimationFrame(() => setTimeout(done))));
+  }
+
+  // Waits out the second in which a press may be taken for the rest of a double press.
+  async pause() {
+    await this.ask(() => new Promise((done) => setTimeout(done, 1100)));
   }
 
   // Takes a step that leaves the page, and returns whether the next one is a page that was kept.
