@@ -4,7 +4,7 @@ A drafting game on a canvas. You and two rival puppeteers each try to cast the b
 teapot, while the moon eats the sun. A game has eight rounds, and takes a few minutes.
 
     stet run --watch    # serves it at http://127.0.0.1:8080, and needs Node 22.15 or later
-    stet test           # the page's tests need Chromium
+    stet test --scripts # the page's tests need Chromium
     stet prove
 
 It's written in Stet, whose pages are experimental. It has only been tried in Chromium.
@@ -23,6 +23,11 @@ shown in a field.
 A game outlasts a reload of its tab, and a friend's link asks before it replaces an unfinished one.
 Each request keeps one to three stars, for the hardest rivals that you've won against. If a win can't
 be saved, the page says so, and tries again whenever you begin a game, pin or leave in that tab.
+
+A tab has one game. After the browser's Back or Forward, the page shows what a reload would, with an
+empty hand and no dialog. If the browser refuses to save a game, the page says so, and a reload or a
+link then goes on from the last save that worked. Back keeps such a game, if the browser kept its
+page and nothing has been saved in the tab since.
 
 After Play again or Leave, the menu offers the request and rivals of the game that you've just come
 from, even if you reload in that game or on the menu. A friend's link offers its own, and a new tab
@@ -165,8 +170,7 @@ These also rely on Stet's experimental model of a page.
 
 - **Leaving.** Beginning a game, Leave, Play again and Back to my game go ahead only if the page
   finds no unfinished game or practice, or you say yes to its question. Finding that game is only
-  tested, and it's not proved that nothing else replaces your save. After the browser's Back, an
-  unfinished game can be lost without a question: see REVIEWS.md. (`app.stet`)
+  tested, and it's not proved that nothing else replaces your save. (`app.stet`)
 - **A new win** is recorded only if the round that was just played earned it. That every earned win
   is recorded is only tested. (`app.stet`)
 - **A link** is said to be copied only if the browser reports that it was. What the link says, and
@@ -192,6 +196,9 @@ These have no claims:
   the mouse, touch and keys, windows from 320 by 200 up, and which notes are struck. Its tests read
   back the figures that it shows, and from the canvas's pixels, dots and rows of cells of each
   request.
+- Back and Forward. The scripts in `site/test` drive a real Chromium, which keeps pages for Back as a
+  page test's tab doesn't. Random mixes of play, links, reloads, Back and Forward are compared with
+  a plain model.
 - What the results show: the notes' words, the Total line, a chosen note's pieces and Shadows only.
   The pieces' marks and the plain cells are read back from the pixels. Also that the table fits and
   your sun stays in view on a phone, that Play again is in view, and a double press on Pin.

@@ -88,8 +88,10 @@ pub fn watch_mouse(event: PointerEvent) {
 }
 
 pub fn lose_mouse(event: PointerEvent) {
-  if not is_finger(event) { @mouse = none }
+  if not is_finger(event) { forget_mouse() }
 }
+
+pub fn forget_mouse() { @mouse = none }
 
 // This lies over your sun.
 pub view AimingPad() {

@@ -1,4 +1,5 @@
 // Shadows for the Eclipse: a drafting game that's played against a shrinking sun.
+import browser
 import widgets/dialog
 import widgets/toasts
 import widgets/tooltips
@@ -37,6 +38,22 @@ claim before saving.add_win(win) { Sitting.play returned some(win) }
 with Copier = BrowserCopier {}
 with Gong = BrowserGong {}
 
+// This is the key of every screen, so none of their state outlasts a Back or Forward.
+var returns = 0
+
+// Back and Forward can bring back a page with its vars as they were, though the tab's game has gone
+// on in another page since.
+task hear_returns {
+  window.on_pageshow(event => if event.persisted { start_over() })
+  window.on_popstate(_ => start_over())
+}
+
+fn start_over() {
+  session.reopen()
+  aiming.forget_mouse()
+  @returns += 1
+}
+
 view Page() {
   <main
     class="dark"
@@ -44,16 +61,20 @@ view Page() {
     on.pointermove={aiming.watch_mouse(event)}
     on.pointerleave={aiming.lose_mouse(event)}
   >
-    <Toolbar/>
-    if session.current is some(current) {
-      <Performance key={current.is_practice()} current={current}/>
-    } else {
-      <Menu/>
-    }
+    <Screen key={@returns}/>
     <dialog.ConfirmDialog/>
     <tooltips.Tooltips/>
     <toasts.ToastList/>
   </main>
+}
+
+view Screen() {
+  <Toolbar/>
+  if session.current is some(current) {
+    <Performance key={current.is_practice()} current={current}/>
+  } else {
+    <Menu/>
+  }
 }
 
 view Performance(current: Sitting) {

@@ -1,5 +1,4 @@
 // The first screen, where a rehearsal shows off the request that's being considered.
-import router
 import ./eclipse
 import ./game { Setup }
 import ./links
@@ -15,24 +14,12 @@ const rehearsed_deal = 3
 
 live offered = links.challenge else saving.last_setup()
 
-fn begin(request: Request, skill: Skill) {
-  if await session.may_leave() {
-    deal = links.challenge?.deal else (1 + Random.below(game.last_deal))
-    session.start(Setup { deal, request, skill })
-  } else {
-    session.resume()
-  }
-
-  // A challenge is offered once, so a reload goes on with this game, and the next gets a new deal.
-  if links.challenge is not none { router.replace("/") }
-}
-
 pub view Menu() {
   var request = @offered?.request else Request.hare
   var skill = @offered?.skill else Skill.novices
 
   <div class="sky"><Rehearsal key={@request} request={@request}/></div>
-  <form class="panel menu" on.submit={await begin(@request, @skill)}>
+  <form class="panel menu" on.submit={session.begin(@request, @skill)}>
     <h1>"Shadows " <br/> <small>"for the"</small> " Eclipse"</h1>
     <p>
       "Keep one cutout, pin it against the sun, and pass the rest. After eight rounds, the best "

@@ -5,7 +5,7 @@ import ./session
 pub view PracticeBar() {
   <div class="practice">
     <strong>"Practice"</strong>
-    <button on.click={await session.back_to_real_game()}>
+    <button on.click={session.back_to_real_game()}>
       <Icon name={icons.undo_2}/>"Back to my game"
     </button>
   </div>

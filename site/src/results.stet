@@ -29,7 +29,7 @@ pub view Results(finished: Game, real_score: Int?, edit replay: Replay, on.pract
       <p class="eyebrow">"Deal {finished.setup.deal}, against {finished.setup.skill.name}"</p>
       <h1 tabindex="-1" autofocus>{words.verdict(finished.leaders(), finished.setup.request)}</h1>
     </div>
-    <button class="primary" disabled={not @is_settled} on.click={await session.leave()}>
+    <button class="primary" disabled={not @is_settled} on.click={session.leave()}>
       "Play again"
     </button>
     <ul>

@@ -21,26 +21,43 @@ SavedGame is Json
 live saved_game = storage.slot("game", SavedGame {}, area: :tab)
 live record = storage.slot("record", wins.Record {})
 
-// This one is never written, so it has just what's in storage.
+// These are never written, so they have just what's in storage.
+live stored_game = storage.slot("game", SavedGame {}, area: :tab)
 live stored_record = storage.slot("record", wins.Record {})
 
+// What was left in storage when this page's game was refused.
+var left_in_storage: SavedGame? = none
+
 pub fn save(current: Sitting) {
-  @saved_game.set(SavedGame {
+  write(SavedGame {
     setup: current.real.setup,
     pieces: current.real.draft.pieces.you,
     practice_pieces: current.practice?.draft.pieces.you,
   })
+}
 
+fn write(saved: SavedGame) {
+  @saved_game.set(saved)
+  @left_in_storage = if @saved_game.has_failed { read_stored_game() } else { none }
   retry_wins()
+}
+
+fn read_stored_game() -> SavedGame {
+  @stored_game.read_again()
+  @stored_game.value
+}
+
+// Takes in what the tab's other pages have saved. A game that storage refused is only in this page,
+// so it's kept unless one of them has saved since.
+pub fn catch_up() {
+  @saved_game.read_again()
+  if @left_in_storage is some(left) and read_stored_game() != left { write(read_stored_game()) }
 }
 
 pub fn add_win(win: wins.Win) { @record.change(it => it.add(win)) }
 
 // Its setup is kept for the menu.
-pub fn forget_game(setup: Setup) {
-  @saved_game.set(SavedGame { last_setup: setup })
-  retry_wins()
-}
+pub fn forget_game(setup: Setup) { write(SavedGame { last_setup: setup }) }
 
 // A slot whose save was refused keeps its own value, and won't merge it with another tab's.
 fn retry_wins() {

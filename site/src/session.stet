@@ -1,15 +1,18 @@
 // The game that's being played, and the cutout that's in your hand.
+import router
 import widgets/dialog
 import ./cutouts { Cutout, Piece }
 import ./eclipse { Step }
 import ./game { Setup }
 import ./grid { Cell }
 import ./links
+import ./requests { Request }
+import ./rivals { Skill }
 import ./saving
 import ./sitting { Sitting }
 import ./sound
 
-pub var current: Sitting? = if links.challenge is none { saving.resume() } else { none }
+pub var current: Sitting? = opening()
 pub var held: Piece? = none
 
 // Whether the mouse was what last put the held cutout in its place.
@@ -23,6 +26,21 @@ pub live on_offer: List<Cutout> = if @current?.shown() is some(playing)
   []
 }
 
+fn opening() -> Sitting? {
+  if links.challenge is none { saving.resume() } else { none }
+}
+
+// Starts over from the tab's save, as a page that's newly loaded does. An open question was about
+// the game as it stood, so it goes unanswered.
+pub fn reopen() {
+  begin.stop()
+  leave.stop()
+  back_to_real_game.stop()
+  saving.catch_up()
+  @current = opening()
+  @held = none
+}
+
 // Behind a challenge's menu, the tab's game is only in its save.
 pub fn find_unfinished() -> Sitting? {
   found = try (@current else saving.resume())
@@ -30,7 +48,7 @@ pub fn find_unfinished() -> Sitting? {
 }
 
 // Asks, if there's an unfinished game or practice to lose.
-pub fn may_leave() -> Bool {
+fn may_leave() -> Bool {
   unfinished = find_unfinished() else return true
   if unfinished.is_practice() {
     await ask_to_leave("practice", "This practice and your real game will both be lost.")
@@ -48,7 +66,19 @@ fn ask_to_leave(what: Str, detail: Str) -> Bool {
   )
 }
 
-pub fn resume() { @current = saving.resume() }
+pub action begin(request: Request, skill: Skill) {
+  skip if running
+
+  if await may_leave() {
+    deal = links.challenge?.deal else (1 + Random.below(game.last_deal))
+    start(Setup { deal, request, skill })
+  } else {
+    @current = saving.resume()
+  }
+
+  // A challenge is offered once, so a reload goes on with this game, and the next gets a new deal.
+  if links.challenge is not none { router.replace("/") }
+}
 
 pub fn start(setup: Setup) { switch_to(Sitting(setup)) }
 
@@ -58,7 +88,9 @@ fn switch_to(take next: Sitting) {
   @held = none
 }
 
-pub fn leave() {
+pub action leave() {
+  skip if running
+
   setup = @current?.real.setup else return
   if not await may_leave() { return }
   saving.forget_game(setup)
@@ -72,7 +104,9 @@ pub fn practice_from(step: Step) {
   switch_to(changed)
 }
 
-pub fn back_to_real_game() {
+pub action back_to_real_game() {
+  skip if running
+
   if find_unfinished() is not none {
     if not await ask_to_leave("practice", "You'll go back to your real game's results.") { return }
   }

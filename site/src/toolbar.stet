@@ -42,7 +42,7 @@ pub view Toolbar() {
         class="ghost icon"
         aria-label="Leave the game"
         data-tip="Leave the game"
-        on.click={await session.leave()}
+        on.click={session.leave()}
       >
         <Icon name={icons.log_out}/>
       </button>

@@ -1,7 +1,7 @@
 #!/usr/bin/env node
 // The browser's Back and Forward, where they bring back a page that was kept.
 import assert from "node:assert/strict";
-import { runTests } from "./chromium.mjs";
+import { NotKept, runTests } from "./chromium.mjs";
 
 const teapotLink = "/?deal=999999&request=teapot&rivals=masters";
 
@@ -14,7 +14,6 @@ const teapotPins = [
   ["Fan", 15, 10], ["Cloud", 9, 10], ["Bowl", 5, 13], ["Leaf", 21, 11], ["Comb", 0, 9],
 ];
 
-// Chromium keeps the page of a game that came from a link only once it's been reloaded.
 async function playHare(tab, rounds) {
   await tab.visit("/?deal=3&request=hare&rivals=novices");
   await tab.click("Begin the eclipse");
@@ -23,7 +22,7 @@ async function playHare(tab, rounds) {
 }
 
 async function goToKeptPage(tab, distance) {
-  assert(await tab.go(distance), "Chromium didn't keep the page, so nothing was tested.");
+  if (!(await tab.go(distance))) throw new NotKept();
 }
 
 const tests = {
@@ -60,6 +59,62 @@ const tests = {
   async "Back doesn't bring back a game that was left"(tab) {
     await playHare(tab, 3);
     await tab.visit(teapotLink);
+    await tab.click("Begin the eclipse");
+    await tab.click("Leave");
+    await tab.pin("Fan", 15, 10);
+    await goToKeptPage(tab, -1);
+    assert.equal(await tab.standing(), "Round 2 of 8: 30, 27, 27");
+  },
+
+  async "a question that was left open is gone after Back, and wasn't answered"(tab) {
+    await playHare(tab, 8);
+    await tab.click("Note 8");
+    await tab.click("Practice from here");
+    const practice = await tab.standing();
+    for (const button of ["Leave the game", "Back to my game"]) {
+      await tab.click(button);
+      await tab.visit(teapotLink);
+      await tab.click("Begin the eclipse");
+      await goToKeptPage(tab, -1);
+      assert.deepEqual([await tab.standing(), await tab.texts("dialog")], [practice, []]);
+    }
+
+    await goToKeptPage(tab, 1);
+    assert.deepEqual(await tab.texts("dialog"), []);
+    await tab.click("Begin the eclipse");
+    await tab.click("Stay");
+    assert.equal(await tab.standing(), practice);
+  },
+
+  async "Back shows a star that a later page earned, and that it muted the sound"(tab) {
+    await playHare(tab, 7);
+    await tab.visit(teapotLink);
+    await tab.click("Mute");
+    await tab.click("Begin the eclipse");
+    await tab.click("Stay");
+    await tab.pin("Key", 8, 18);
+    await tab.pause();
+    await tab.click("Play again");
+    await goToKeptPage(tab, -1);
+    assert.deepEqual(await tab.texts(".stars"), ["★☆☆", "☆☆☆", "☆☆☆"]);
+    await tab.click("Unmute");
+  },
+
+  async "Back keeps a pin that storage refused, until a later page saves a game"(tab) {
+    await playHare(tab, 3);
+    await tab.ask(() => {
+      Storage.prototype.setItem = () => {
+        throw new DOMException("", "QuotaExceededError");
+      };
+    });
+    await tab.pin(...harePins[3]);
+    const unsaved = await tab.standing();
+    assert.match(unsaved, /^Round 5/);
+    await tab.visit(teapotLink);
+    await goToKeptPage(tab, -1);
+    assert.equal(await tab.standing(), unsaved);
+
+    await tab.go(1);
     await tab.click("Begin the eclipse");
     await tab.click("Leave");
     await tab.pin("Fan", 15, 10);

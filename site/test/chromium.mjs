@@ -1,12 +1,11 @@
 // Drives the built site in a real Chromium. A page test's tab loads the page afresh on Back, where a
 // browser brings back the one that it kept.
 import { spawn } from "node:child_process";
-import { once } from "node:events";
+import { EventEmitter, on, once } from "node:events";
 import { mkdtemp, readFile, rm } from "node:fs/promises";
 import { createServer } from "node:http";
 import { tmpdir } from "node:os";
 import { extname, join } from "node:path";
-import { setTimeout as sleep } from "node:timers/promises";
 
 const types = { ".html": "text/html", ".js": "text/javascript", ".css": "text/css" };
 
@@ -18,26 +17,39 @@ async function serve(request, response) {
   response.end(body);
 }
 
-// Returns a function that sends one command of the DevTools protocol, and waits for its answer.
+// Has the DevTools protocol's answers, by their ids, and the tab's moves.
+const heard = new EventEmitter();
+
+// The page's own changes to its place in the history don't count.
+const isMove = ({ method, params }) =>
+  method === "Page.frameNavigated" ||
+  (method === "Page.navigatedWithinDocument" && params.navigationType === "fragment");
+
+// Returns a function that sends one command, and waits for its answer.
 function connect(chromium) {
-  const waiting = new Map();
   let lastId = 0;
   let unread = "";
   chromium.stdio[4].setEncoding("utf8").on("data", (text) => {
     const messages = (unread + text).split("\0");
     unread = messages.pop();
     for (const message of messages.map((each) => JSON.parse(each))) {
-      waiting.get(message.id)?.(message);
+      if (message.id) heard.emit(message.id, message);
+      if (isMove(message)) heard.emit("move", message.params);
     }
   });
 
   return async (method, params = {}, sessionId) => {
     const id = ++lastId;
     chromium.stdio[3].write(JSON.stringify({ id, method, params, sessionId }) + "\0");
-    const { result, error } = await new Promise((resolve) => waiting.set(id, resolve));
+    const [{ result, error }] = await once(heard, id);
     if (error) throw new Error(`${method}: ${error.message}`);
     return result;
   };
+}
+
+// Chromium may drop a kept page whenever it likes. A test that needed that page is then run again.
+export class NotKept extends Error {
+  message = "Chromium didn't keep the page, so nothing was tested.";
 }
 
 // `tests` has a function for each title. Each gets a tab, with storage of its own.
@@ -55,20 +67,30 @@ export async function runTests(tests) {
   );
 
   const send = connect(chromium);
+
+  async function attempt(test, triesLeft = 5) {
+    const { browserContextId } = await send("Target.createBrowserContext");
+    const target = await send("Target.createTarget", { url: "about:blank", browserContextId });
+    const { sessionId } = await send("Target.attachToTarget", { ...target, flatten: true });
+    const tab = new Tab(
+      (method, params) => send(method, params, sessionId),
+      `http://127.0.0.1:${server.address().port}`,
+    );
+    await tab.send("Page.enable");
+    await test(tab)
+      .finally(() => send("Target.disposeBrowserContext", { browserContextId }))
+      .catch((error) => {
+        if (!(error instanceof NotKept) || triesLeft === 1) throw error;
+        return attempt(test, triesLeft - 1);
+      });
+  }
+
   try {
     for (const [title, test] of Object.entries(tests)) {
-      const { browserContextId } = await send("Target.createBrowserContext");
-      const target = await send("Target.createTarget", { url: "about:blank", browserContextId });
-      const { sessionId } = await send("Target.attachToTarget", { ...target, flatten: true });
-      const tab = new Tab(
-        (method, params) => send(method, params, sessionId),
-        `http://127.0.0.1:${server.address().port}`,
-      );
-      await test(tab).catch((error) => {
+      await attempt(test).catch((error) => {
         console.error(`FAILED: ${title}\n${error.message}`);
         process.exitCode = 1;
       });
-      await send("Target.disposeBrowserContext", { browserContextId });
     }
   } finally {
     send("Browser.close");
@@ -104,26 +126,17 @@ class Tab {
   }
 
   // Takes a step that leaves the page, and returns whether the next one is a page that was kept.
+  // Nothing is asked meanwhile, since Chromium drops a kept page if a script runs in it.
   async navigate(method, params) {
-    await this.ask(() => {
-      window.arrival = "leaving";
-      addEventListener("pageshow", (event) => event.persisted && (window.arrival = "kept"));
-      addEventListener("popstate", () => (window.arrival = "kept"));
-    });
+    const moves = on(heard, "move");
     await this.send(method, params);
-    for (let tries = 0; tries < 2400; tries++) {
-      const arrival = await this.ask(
-        () => document.querySelector(".panel") && (window.arrival ?? "loaded"),
-      ).catch(() => null);
-      if (arrival === "kept" || arrival === "loaded") {
-        await this.settle();
-        return arrival === "kept";
-      }
-
-      await sleep(25);
-    }
-
-    throw new Error(`No page came after ${method}.`);
+    const { value: [move] } = await moves.next();
+    await moves.return();
+    await this.ask(async () => {
+      while (!document.querySelector(".panel")) await new Promise(requestAnimationFrame);
+    });
+    await this.settle();
+    return move.type === "BackForwardCacheRestore";
   }
 
   visit(address) {

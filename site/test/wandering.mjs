@@ -2,7 +2,7 @@
 // Any mix of play, links, reloads, Back and Forward, against a plain model: a tab has one game,
 // which only a pin moves on, and which ends unfinished only if you agree to leave it.
 import assert from "node:assert/strict";
-import { runTests } from "./chromium.mjs";
+import { NotKept, runTests } from "./chromium.mjs";
 
 const walks = Number(process.env.WALKS ?? 4);
 const stepsPerWalk = 40;
@@ -70,6 +70,7 @@ async function wander(tab, seed, taken) {
       (await shownGame(tab)) === null
         ? ["Masters", ...(isUnfinished(game) ? ["Begin the eclipse"] : [])]
         : card ? [card, "Leave the game"] : ["Note 2"];
+    if (card && game.endsWith("Practice")) buttons.push("Back to my game");
     await tab.click(anyOf([...buttons, "How to play"]));
   }
 
@@ -97,7 +98,7 @@ async function wander(tab, seed, taken) {
     await steps[name]();
   }
 
-  assert(keptPages > 0, "Chromium kept no page, so nothing was tested.");
+  if (keptPages === 0) throw new NotKept();
 }
 
 const tests = {};
@@ -105,7 +106,8 @@ for (let seed = 1; seed <= walks; seed++) {
   tests[`walk ${seed}`] = async (tab) => {
     const taken = [];
     await wander(tab, seed, taken).catch((error) => {
-      throw new Error(`after ${taken.join(", ")}\n${error.message}`);
+      error.message = `after ${taken.join(", ")}\n${error.message}`;
+      throw error;
     });
   };
 }
