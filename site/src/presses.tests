@@ -1,0 +1,85 @@
+import test_tabs { BrowserTab, css, wait }
+import ./steps { aim, click_here, open_game, round, scores, sun }
+
+with test_tabs
+
+// A point in the window.
+type Point = (F64, F64)
+
+fn middle_of(tab: BrowserTab, target: Str) -> Point {
+  box = tab.bounding_box(target)
+  (box.x + box.width / 2.0, box.y + box.height / 2.0)
+}
+
+fn middle_of_cell(tab: BrowserTab, x: Int, y: Int) -> Point {
+  box = tab.bounding_box(sun())
+  (box.x + steps.pixels(tab, x), box.y + steps.pixels(tab, y))
+}
+
+type Pointer = mouse | finger
+
+// A step can only name what's in front, so this gives that, and the point as measured from it.
+fn in_front(tab: BrowserTab, point: Point) -> (Text, F64, F64) {
+  target = if tab.is_visible(css("dialog")) { css("dialog") } else { css("html") }
+  box = tab.bounding_box(target)
+  (target, point.0 - box.x, point.1 - box.y)
+}
+
+fn move_to(tab: BrowserTab, point: Point) {
+  (target, x, y) = in_front(tab, point)
+  tab.point_at(target, x, y)
+}
+
+// Presses whatever is there.
+fn press_at(tab: BrowserTab, pointer: Pointer, point: Point) {
+  if pointer == :mouse {
+    move_to(tab, point)
+    click_here(tab)
+  } else {
+    (target, x, y) = in_front(tab, point)
+    tab.finger_down(target, x, y)
+    tab.finger_up()
+  }
+}
+
+fn press_twice(tab: BrowserTab, pointer: Pointer, point: Point, gap: Duration) {
+  press_at(tab, pointer, point)
+  wait(gap)
+  press_at(tab, pointer, point)
+}
+
+fn hold_fan(width: Int, height: Int) -> BrowserTab {
+  tab = open_game()
+  tab.resize(width, height)
+  tab.click("Fan")
+  for key in "left down down down".words() { tab.press(key) }
+  tab
+}
+
+fn expect_fan_in_hand(tab: BrowserTab) {
+  expect not tab.is_visible(css("dialog")) and steps.pinned(tab).is_empty()
+  expect round(tab) == "Round 1 of 8" and tab.texts(css("[aria-pressed=true] .name")) == ["Fan"]
+}
+
+test "a double click on Stay pins nothing, but a click elsewhere pins at once" {
+  set_time_limit(3m)
+  tab = hold_fan(1920, 1080)
+  tab.click("Leave the game")
+  press_twice(tab, :mouse, middle_of(tab, "Stay"), each(150ms, 600ms))
+  expect_fan_in_hand(tab)
+  aim(tab, 11, 15)
+  click_here(tab)
+  expect scores(tab) == "30, 27, 26"
+}
+
+test "a double click beside the help pins nothing, but a later click there does" {
+  set_time_limit(2m)
+  tab = hold_fan(1366, 768)
+  beside_help = middle_of_cell(tab, 1, 12)
+  tab.click("How to play")
+  press_twice(tab, :mouse, beside_help, 150ms)
+  expect_fan_in_hand(tab)
+  wait(2s)
+  press_at(tab, :mouse, beside_help)
+  expect steps.pinned(tab) == [steps.piece_at(:fan, 1, 12)]
+}
