@@ -1,5 +1,6 @@
+import random
 import test_tabs { BrowserTab, css, wait }
-import ./steps { aim, click_here, open_game, round, scores, sun }
+import ./steps { aim, click_here, hare_game, losing_pieces, open_game, round, scores, sun }
 
 with test_tabs
 
@@ -82,4 +83,68 @@ test "a double click beside the help pins nothing, but a later click there does"
   wait(2s)
   press_at(tab, :mouse, beside_help)
   expect steps.pinned(tab) == [steps.piece_at(:fan, 1, 12)]
+}
+
+// All that a press could change: what shows, what's chosen, what's saved and where the focus is.
+fn state_of(tab: BrowserTab) -> List<Text> {
+  marked = css(":is([aria-pressed=true], [aria-current=true], :checked, :focus)")
+  [tab.screen(), "{tab.count(marked)}", tab.stored(:tab, "game") else ""] + tab.texts(marked)
+}
+
+// Presses, and then again within a second, with a hand that has moved by up to 16 pixels each way.
+fn expect_second_press_ignored(
+  tab: BrowserTab,
+  pointer: Pointer,
+  point: Point,
+  edit dice: random.Rng,
+) {
+  press_at(tab, pointer, point)
+  expect not tab.is_visible(css("dialog"))
+  again = (point.0 + F64(dice.below(33) - 16), point.1 + F64(dice.below(33) - 16))
+  if pointer == :mouse { move_to(tab, again) }
+  wait(Duration.from_ms(100 + 100 * dice.below(9)))
+  before = state_of(tab)
+  press_at(tab, pointer, again)
+  expect state_of(tab) == before
+}
+
+// The button that opens each dialog, and then what's pressed to close it. Turn, Pin and Mute are
+// beside the help.
+const closings: List<(Text, Text)> = [
+  ("How to play", "On with the show"), ("How to play", "Turn"), ("How to play", "Pin"),
+  ("How to play", "Mute"), ("Leave the game", "Stay"), ("Leave the game", "Leave"),
+  ("Back to my game", "Stay"), ("Back to my game", "Leave"), ("Begin the eclipse", "Stay"),
+  ("Begin the eclipse", "Leave"),
+]
+
+test "however a press closes a dialog, a second one does nothing, whatever is under it" {
+  set_time_limit(5m)
+  (width, height, pointer) = each(
+    (1920, 1080, Pointer.mouse),
+    (1366, 768, Pointer.finger),
+    (390, 844, Pointer.finger),
+    (844, 390, Pointer.mouse),
+  )
+
+  var dice = random.new(width)
+  tab = steps.open_saved(hare_game, losing_pieces)
+  tab.set_reduced_motion(true)
+  tab.resize(width, height)
+  tab.click("Note 1")
+  tab.click("Practice from here")
+  practice = tab.stored(:tab, "game")
+  for (opener, closer) in closings {
+    Log.line("{opener}, and then {closer}")
+    is_link = opener == "Begin the eclipse"
+    tab.store(:tab, "game", practice)
+    tab.visit(if is_link { "/?deal=40&request=ship&rivals=novices" } else { "/" })
+    if not is_link { tab.press("1") }
+    is_beside = closer is "Turn" | "Pin" | "Mute"
+
+    // A small window has no room beside the help.
+    if is_beside and width < 1000 { continue }
+    beside = if is_beside { some(middle_of(tab, closer)) } else { none }
+    tab.press_in(opener, "enter")
+    expect_second_press_ignored(tab, pointer, beside else middle_of(tab, closer), edit dice)
+  }
 }
