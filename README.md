@@ -102,6 +102,12 @@ After a reload, a browser may not say where the mouse is until it's moved or pre
 counts as off the sun. A pen that doesn't hover comes onto the sun as it lands, and carries the
 cutout there.
 
+## Double presses
+
+For a second after a click or tap closes a dialog, another that begins within 24 CSS pixels of it does
+nothing. A press that's further away or later works as usual, and so do the keys, and a press on a
+dialog that you've opened since.
+
 ## The rules
 
 - **The draft.** There are three packs of nine different cutouts. Everyone pins one at the same
@@ -202,6 +208,8 @@ These have no claims:
 - What the results show: the notes' words, the Total line, a chosen note's pieces and Shadows only.
   The pieces' marks and the plain cells are read back from the pixels. Also that the table fits and
   your sun stays in view on a phone, that Play again is in view, and a double press on Pin.
+- Double presses. Each dialog is closed in each way, by a mouse and by a finger, and a second press
+  has to change nothing.
 - The rules of aiming. Games with a random mix of mouse, keys and fingers are compared with a plain
   model after every step.
 

@@ -9,6 +9,7 @@ import ./keys
 import ./links { BrowserCopier, Copier }
 import ./menu { Menu }
 import ./play { Play }
+import ./presses
 import ./replay { Replay }
 import ./results { Results }
 import ./saving
@@ -55,6 +56,8 @@ fn start_over() {
 }
 
 view Page() {
+  task hear_presses { presses.listen() }
+
   <main
     class="dark"
     on.keydown={keys.press(event)}

@@ -139,12 +139,55 @@ test "however a press closes a dialog, a second one does nothing, whatever is un
     tab.store(:tab, "game", practice)
     tab.visit(if is_link { "/?deal=40&request=ship&rivals=novices" } else { "/" })
     if not is_link { tab.press("1") }
-    is_beside = closer is "Turn" | "Pin" | "Mute"
-
-    // A small window has no room beside the help.
-    if is_beside and width < 1000 { continue }
-    beside = if is_beside { some(middle_of(tab, closer)) } else { none }
+    beside = if closer is "Turn" | "Pin" | "Mute" { some(middle_of(tab, closer)) } else { none }
     tab.press_in(opener, "enter")
+
+    // In a smaller window, the help may cover that button.
+    box = tab.bounding_box(css("dialog"))
+    if beside is some(point) and point.0 < box.x + box.width { continue }
     expect_second_press_ignored(tab, pointer, beside else middle_of(tab, closer), edit dice)
   }
+}
+
+test "a press that begins within the second is ignored to its end, and so is a right click" {
+  set_time_limit(2m)
+  tab = hold_fan(1920, 1080)
+  tab.click("Leave the game")
+  tab.click("Stay")
+  steps.tremble(tab, 22, 16)
+  before = state_of(tab)
+  tab.right_click(sun())
+  tab.pointer_down()
+  wait(2s)
+  tab.pointer_up()
+  expect state_of(tab) == before
+  click_here(tab)
+  expect steps.pinned(tab) == [steps.piece_at(:fan, 22, 16)]
+}
+
+test "after a double click on Stay, the keys work at once, and so does a click 25 pixels away" {
+  set_time_limit(2m)
+  tab = hold_fan(1920, 1080)
+  tab.click("Leave the game")
+  stay = middle_of(tab, "Stay")
+  press_twice(tab, :mouse, stay, 150ms)
+  if each(true, false) {
+    tab.press_in("Pin", "enter")
+  } else {
+    press_at(tab, :mouse, (stay.0, stay.1 + 25.0))
+  }
+
+  expect round(tab) == "Round 2 of 8"
+}
+
+test "a click counts at once if a key closed the dialog, even where the dialog was just clicked" {
+  set_time_limit(2m)
+  tab = hold_fan(1920, 1080)
+  on_sun = middle_of_cell(tab, 20, 12)
+  tab.click("How to play")
+  press_at(tab, :mouse, on_sun)
+  expect tab.is_visible(css("dialog"))
+  tab.press("escape")
+  press_at(tab, :mouse, on_sun)
+  expect steps.pinned(tab) == [steps.piece_at(:fan, 20, 12)]
 }

@@ -1,0 +1,72 @@
+// A press that closes a dialog uncovers something else, which the rest of a double press mustn't
+// reach. Stet's own guard lasts only half a second, and doesn't cover the sun.
+import browser
+
+// How far apart, in CSS pixels, a trembling hand's two presses may be.
+const tremble = 24.0
+
+// A point in the window.
+data Spot { x: F64, y: F64 }
+
+// Where a press does nothing for now.
+var spent: Spot? = none
+
+// The pointer of the latest press, if that's being ignored. It's ignored to its end, however late.
+var ignored_pointer: Int? = none
+
+action spend(spot: Spot) {
+  restart if running
+
+  @spent = spot
+  await sleep(1s)
+  @spent = none
+}
+
+fn spot_of(event: MouseEvent) -> Spot { Spot { x: event.client_x, y: event.client_y } }
+
+fn is_in(event: Event, selector: Str) -> Bool {
+  event.target_element?.closest(selector) is not none
+}
+
+// A dialog that's open was there to be seen, so a press on it, or beside it, is always meant.
+fn is_stray(event: MouseEvent) -> Bool {
+  spot = @spent else return false
+  not is_in(event, "dialog") and (event.client_x - spot.x).hypot(event.client_y - spot.y) <= tremble
+}
+
+fn drop(event: Event) {
+  event.prevent_default()
+  event.stop_immediate_propagation()
+}
+
+fn begin_press(event: browser.PointerEvent) {
+  @ignored_pointer = if is_stray(event) { event.pointer_id } else { none }
+  if @ignored_pointer is not none { drop(event) }
+}
+
+fn end_press(event: browser.PointerEvent) {
+  if @ignored_pointer == event.pointer_id { return drop(event) }
+
+  // If this leaves the dialog open, that still covers the spot.
+  if is_in(event, "dialog") { spend(spot_of(event)) }
+}
+
+// A key can also click a button or ask for a menu, but it has no count of clicks and no button.
+fn follow_press(event: browser.PointerEvent) {
+  is_by_pointer = event.detail > 0 or event.button > 0 or event.pointer_type is "touch" | "pen"
+  if is_by_pointer and @ignored_pointer is not none { drop(event) }
+}
+
+fn press_key(event: Event) {
+  // It's this key that closes the dialog, if anything does.
+  if is_in(event, "dialog") { @spent = none }
+}
+
+// These hear each event before any element does.
+pub fn listen() {
+  window.on_pointerdown(event => begin_press(event), capture: true)
+  window.on_pointerup(event => end_press(event), capture: true)
+  window.on_click(event => follow_press(event), capture: true)
+  window.on_contextmenu(event => follow_press(event), capture: true)
+  window.on_keydown(event => press_key(event), capture: true)
+}
