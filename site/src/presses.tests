@@ -191,3 +191,22 @@ test "a click counts at once if a key closed the dialog, even where the dialog w
   press_at(tab, :mouse, on_sun)
   expect steps.pinned(tab) == [steps.piece_at(:fan, 20, 12)]
 }
+
+fn hold_last_key(width: Int, height: Int, pointer: Pointer) -> BrowserTab {
+  tab = steps.open_saved(hare_game, losing_pieces[..7], has_touch_screen: pointer == :finger)
+  tab.resize(width, height)
+  tab.press_in("Key", "enter")
+  tab
+}
+
+test "a slow double press on the last Pin chooses no note, but one can be chosen a second later" {
+  set_time_limit(3m)
+  (width, height, pointer) = each((1366, 650, Pointer.mouse), (390, 844, Pointer.finger))
+  tab = hold_last_key(width, height, pointer)
+  press_twice(tab, pointer, middle_of(tab, "Pin"), 700ms)
+  expect scores(tab) == "105, 103, 101" and tab.count(css("[aria-current=true]")) == 0
+  expect not tab.is_checked("Shadows only")
+  wait(1s)
+  tab.click("Note 2")
+  expect scores(tab) == "−9, 27, 26"
+}
