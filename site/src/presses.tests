@@ -210,3 +210,39 @@ test "a slow double press on the last Pin chooses no note, but one can be chosen
   tab.click("Note 2")
   expect scores(tab) == "−9, 27, 26"
 }
+
+type WayToPin = button | sun | enter
+
+test "for a second after any last pin, a press there or anywhere in the results does nothing" {
+  set_time_limit(5m)
+  (width, height, pointer, way) = each(
+    (1366, 900, Pointer.mouse, WayToPin.sun),
+    (1366, 650, Pointer.mouse, WayToPin.enter),
+    (390, 844, Pointer.finger, WayToPin.button),
+  )
+
+  var dice = random.new(height)
+  tab = hold_last_key(width, height, pointer)
+  tab.set_reduced_motion(true)
+  for is_practice in [false, true] {
+    if is_practice {
+      for label in ["Note 8", "Practice from here", "Key"] { tab.press_in(label, "enter") }
+    }
+
+    spot = middle_of(tab, if way == :sun { sun() } else { "Pin" })
+    if way == :enter { tab.press("enter") } else { press_at(tab, pointer, spot) }
+    wait(750ms)
+    before = state_of(tab)
+    press_at(tab, pointer, spot)
+    expect state_of(tab) == before
+    panel = tab.bounding_box(css(".results"))
+    for y in 10..(panel.height - 1.0).to_int_clamped() by 25 {
+      x = 10 + dice.below((panel.width - 30.0).to_int_clamped())
+      press_at(tab, pointer, (panel.x + F64(x), panel.y + F64(y)))
+      expect state_of(tab) == before
+    }
+
+    expect tab.is_disabled("Play again")
+    wait(1s)
+  }
+}
