@@ -60,8 +60,7 @@ after round 8.
   window that's 320 wide.
 
 **Play again** is right under the verdict, so it's in view when the results open in a window of 360
-by 640 or larger. For their first second it's disabled, and the replay's slider ignores the pointer,
-so a double press on Pin neither dismisses the verdict nor rewinds the suns.
+by 640 or larger. For their first second it's disabled, and the replay's slider ignores the pointer.
 
 **Practice.** A chosen note offers Practice from here, which resumes just before that pick, with an
 empty hand and the same moon. The usual rules apply, and the rivals answer your new picks.
@@ -107,6 +106,10 @@ cutout there.
 For a second after a click or tap closes a dialog, another that begins within 24 CSS pixels of it does
 nothing. A press that's further away or later works as usual, and so do the keys, and a press on a
 dialog that you've opened since.
+
+The same goes for a click or tap that makes the last pin of a game or a practice. And for a second
+after that pin, however you made it, no click or tap anywhere in the results does anything. So a
+double press on Pin neither dismisses the verdict nor rewinds the suns.
 
 ## The rules
 
@@ -207,9 +210,9 @@ These have no claims:
   a plain model.
 - What the results show: the notes' words, the Total line, a chosen note's pieces and Shadows only.
   The pieces' marks and the plain cells are read back from the pixels. Also that the table fits and
-  your sun stays in view on a phone, that Play again is in view, and a double press on Pin.
+  your sun stays in view on a phone, and that Play again is in view.
 - Double presses. Each dialog is closed in each way, by a mouse and by a finger, and a second press
-  has to change nothing.
+  has to change nothing. So do presses all over the results, just after a last pin.
 - The rules of aiming. Games with a random mix of mouse, keys and fingers are compared with a plain
   model after every step.
 

@@ -69,6 +69,7 @@ test "the notes say what each cutout scored, with a total, and a practice has it
   expect scores(tab) == "85, 103, 101" and my_lines(tab) == spilling_lines
   expect tab.texts(css("tr:has(.mark) td:first-child")) == ["1"]
 
+  wait(1s)
   tab.click("Note 8")
   tab.click("Practice from here")
   expect not tab.is_visible("Scored") and not tab.is_visible("Total")

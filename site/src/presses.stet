@@ -1,5 +1,5 @@
-// A press that closes a dialog uncovers something else, which the rest of a double press mustn't
-// reach. Stet's own guard lasts only half a second, and doesn't cover the sun.
+// A press that closes a dialog or ends a game uncovers something else, which the rest of a double
+// press mustn't reach. Stet's own guard lasts only half a second, and doesn't cover the sun.
 import browser
 
 // How far apart, in CSS pixels, a trembling hand's two presses may be.
@@ -7,6 +7,9 @@ const tremble = 24.0
 
 // A point in the window.
 data Spot { x: F64, y: F64 }
+
+// Where a pointer was last let go, unless a key has been pressed since.
+var last_release: Spot? = none
 
 // Where a press does nothing for now.
 var spent: Spot? = none
@@ -22,6 +25,14 @@ action spend(spot: Spot) {
   @spent = none
 }
 
+// Call this at a game's last pin.
+pub action shield_results() {
+  restart if running
+
+  if @last_release is some(spot) { spend(spot) }
+  await sleep(1s)
+}
+
 fn spot_of(event: MouseEvent) -> Spot { Spot { x: event.client_x, y: event.client_y } }
 
 fn is_in(event: Event, selector: Str) -> Bool {
@@ -30,8 +41,9 @@ fn is_in(event: Event, selector: Str) -> Bool {
 
 // A dialog that's open was there to be seen, so a press on it, or beside it, is always meant.
 fn is_stray(event: MouseEvent) -> Bool {
-  spot = @spent else return false
-  not is_in(event, "dialog") and (event.client_x - spot.x).hypot(event.client_y - spot.y) <= tremble
+  if is_in(event, "dialog") { return false }
+  if shield_results.running and is_in(event, ".results") { return true }
+  @spent is some(spot) and (event.client_x - spot.x).hypot(event.client_y - spot.y) <= tremble
 }
 
 fn drop(event: Event) {
@@ -46,6 +58,7 @@ fn begin_press(event: browser.PointerEvent) {
 
 fn end_press(event: browser.PointerEvent) {
   if @ignored_pointer == event.pointer_id { return drop(event) }
+  @last_release = spot_of(event)
 
   // If this leaves the dialog open, that still covers the spot.
   if is_in(event, "dialog") { spend(spot_of(event)) }
@@ -54,10 +67,12 @@ fn end_press(event: browser.PointerEvent) {
 // A key can also click a button or ask for a menu, but it has no count of clicks and no button.
 fn follow_press(event: browser.PointerEvent) {
   is_by_pointer = event.detail > 0 or event.button > 0 or event.pointer_type is "touch" | "pen"
-  if is_by_pointer and @ignored_pointer is not none { drop(event) }
+  if is_by_pointer and (@ignored_pointer is not none or is_stray(event)) { drop(event) }
 }
 
 fn press_key(event: Event) {
+  @last_release = none
+
   // It's this key that closes the dialog, if anything does.
   if is_in(event, "dialog") { @spent = none }
 }

@@ -246,3 +246,13 @@ test "for a second after any last pin, a press there or anywhere in the results 
     wait(1s)
   }
 }
+
+test "the keys and the toolbar work at once after the last pin" {
+  set_time_limit(2m)
+  tab = hold_last_key(1366, 650, :mouse)
+  press_twice(tab, :mouse, middle_of(tab, "Pin"), 150ms)
+  tab.press_in("Note 2", "enter")
+  expect scores(tab) == "−9, 27, 26"
+  tab.click("Mute")
+  expect tab.is_visible("Unmute") and tab.is_disabled("Play again")
+}

@@ -52,6 +52,7 @@ test "the link for a friend names the game that was played, and starts it in the
   )
 
   tab = steps.finish(setup)
+  wait(1s)
   tab.click("Challenge a friend to this deal")
   link = tab.copied() else ""
   expect link.starts_with("http") and link.ends_with(address)
@@ -91,11 +92,13 @@ test "all of Play again is in view when the results open, after a game or a prac
   steps.pin(tab, "Key", 10, 23)
   expect_play_again_in_view(tab, width, height)
 
+  wait(1s)
   tab.click("Note 8")
   tab.click("Practice from here")
   steps.pin(tab, "Key", 9, 11)
   expect steps.scores(tab) == "99, 103, 101"
   expect_play_again_in_view(tab, width, height)
+  wait(1s)
   tab.click("Back to my game")
   expect_play_again_in_view(tab, width, height)
 }
@@ -104,6 +107,7 @@ test "Play again is in view under a practice's long verdict, in the shortest pan
   set_time_limit(3m)
   (tab, last) = steps.open_last_round(teapot_tie)
   steps.pin_piece(tab, last)
+  wait(1s)
   tab.click("Note 8")
   tab.click("Practice from here")
   steps.pin_piece(tab, last)

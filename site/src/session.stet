@@ -6,6 +6,7 @@ import ./eclipse { Step }
 import ./game { Setup }
 import ./grid { Cell }
 import ./links
+import ./presses
 import ./requests { Request }
 import ./rivals { Skill }
 import ./saving
@@ -152,5 +153,6 @@ pub fn pin() {
   if earned is some(win) { saving.add_win(win) }
   saving.save(playing)
   sound.mark_round(playing.shown())
+  if playing.shown().draft.is_over() { presses.shield_results() }
   @current = playing
 }

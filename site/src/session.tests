@@ -14,6 +14,7 @@ fn finish_real_game(pieces: [Piece]) -> BrowserTab {
 }
 
 fn practice(tab: BrowserTab, from_round: Int) {
+  wait(1s)
   tab.click("Note {from_round}")
   tab.click("Practice from here")
 }
