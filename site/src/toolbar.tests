@@ -46,3 +46,21 @@ test "muting is remembered" {
   tab.click("Unmute")
   expect tab.is_visible("Mute")
 }
+
+test "on a small phone, a tap near the top of the sun aims there" {
+  set_time_limit(3m)
+  (width, height, x, y, scores) = each(
+    (320, 568, 16, 1, "−2, 27, 26"),
+    (568, 320, 12, 0, "−4, 27, 26"),
+    (360, 640, 17, 0, "1, 27, 26"),
+  )
+
+  tab = steps.open_saved(steps.hare_game, [], has_touch_screen: true)
+  tab.resize(width, height)
+  tab.tap("Fan")
+  tab.finger_down(steps.sun(), steps.pixels(tab, x), steps.pixels(tab, y))
+  tab.finger_up()
+  expect not tab.is_visible(role(:dialog))
+  tab.tap("Pin")
+  expect steps.scores(tab) == scores
+}
