@@ -1,3 +1,4 @@
+import random
 import test_tabs { css, role }
 import ./steps { open_game, round }
 
@@ -63,4 +64,37 @@ test "on a small phone, a tap near the top of the sun aims there" {
   expect not tab.is_visible(role(:dialog))
   tab.tap("Pin")
   expect steps.scores(tab) == scores
+}
+
+test "in any window, the buttons are full size and clear of the grid, whose cells a tap reaches" {
+  set_time_limit(5m)
+  has_touch_screen = each(true, false)
+  tab = steps.open_saved(steps.hare_game, [], has_touch_screen: has_touch_screen)
+  tab.press("1")
+  var dice = random.new(1)
+  var windows: List<(Int, Int)> = [(320, 568), (568, 320), (360, 640), (844, 390), (1000, 352)]
+  for _ in 0..10 {
+    windows.push((320 + dice.below(500), 568 + dice.below(300)))
+    windows.push((568 + dice.below(800), 320 + dice.below(300)))
+  }
+
+  least_size = if has_touch_screen { 44.0 } else { 32.0 }
+  for (width, height) in windows {
+    Log.line("{width} by {height}")
+    tab.resize(width, height)
+    square = tab.bounding_box(steps.sun())
+    expect square.width >= 150.0
+    for button in tab.bounding_boxes(css("header button")) {
+      expect min(button.width, button.height) >= least_size
+
+      // A box's edges are rounded to a 64th of a pixel.
+      expect 0.0 <= button.y and button.y + button.height <= square.y + 0.1
+    }
+
+    // The step fails if anything else is in the way.
+    for (x, y) in [(dice.below(25), 0), (0, dice.below(25)), (24, dice.below(25)), (12, 24)] {
+      tab.finger_down(steps.sun(), steps.pixels(tab, x), steps.pixels(tab, y))
+      tab.finger_up()
+    }
+  }
 }
