@@ -84,6 +84,7 @@ shadows, with the switch off and no note chosen, even after a reload or Back to 
 Here "the sun" is the whole square of your grid, and "the mouse" includes a pen that pins as a mouse
 does. However you pin, the piece is the cutout that was shown, in the place and pose in which it was
 shown. With any mix of mouse, keys and fingers, you can always aim a held cutout and pin it.
+In a window of at least 320 by 568, or 568 by 320, a tap in the middle of any cell aims there.
 
 - **A click** on the sun pins the cutout where it's shown, which needn't be under the mouse.
 - **The mouse** carries the cutout when it comes onto the sun or moves into another cell. Movement
@@ -214,7 +215,7 @@ These have no claims:
 - Double presses. Each dialog is closed in each way, by a mouse and by a finger, and a second press
   has to change nothing. So do presses all over the results, just after a last pin.
 - The rules of aiming. Games with a random mix of mouse, keys and fingers are compared with a plain
-  model after every step.
+  model after every step. That the toolbar is clear of the grid is tried in 25 windows.
 
 These are checked as the page runs, and would end that event with a panic: that the cutout you pin is
 on offer, that a round which is asked about has been played, that notes and practices come from a

@@ -11,6 +11,7 @@
   --paper: #fff0c8;
   --serif: "Iowan Old Style", "Palatino Linotype", Palatino, Georgia, "Liberation Serif", serif;
   --shortest-sky: 18.75rem;
+  --toolbar: 2.75rem;
   --font-heading: var(--serif);
 }
 

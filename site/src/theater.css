@@ -108,11 +108,11 @@
   from { translate: 36cqw; opacity: 0.3; }
 }
 
-/* In a small sky, your sun takes most of the room, and the rivals tuck in under its curve. */
+/* In a small sky, your sun reaches up to the toolbar, and the rivals tuck in under its curve. */
 @container (max-width: 36rem) or (max-height: 22rem) {
   .theater {
     --ground: 4.5rem;
-    --tallest-sun: calc((100cqh - var(--ground) - 2.6rem) / 1.2);
+    --tallest-sun: calc((100cqh - var(--ground) - var(--toolbar)) / 1.2);
     --sun: min(79cqw, var(--tallest-sun));
   }
 

@@ -21,32 +21,34 @@ pub view Toolbar() {
         <span class="for-finger">"Slide on the sun, then press Pin."</span>
       }
     </p>
-    <button
-      class="ghost icon"
-      aria-label="How to play"
-      data-tip="How to play"
-      on.click={@shows_help = true}
-    >
-      <Icon name={icons.circle_question_mark}/>
-    </button>
-    <button
-      class="ghost icon"
-      aria-label={@sound_label}
-      data-tip={@sound_label}
-      on.click={sound.toggle()}
-    >
-      <Icon name={if sound.is_on { icons.volume_2 } else { icons.volume_x }}/>
-    </button>
-    if not session.on_offer.is_empty() {
+    <div class="buttons">
       <button
         class="ghost icon"
-        aria-label="Leave the game"
-        data-tip="Leave the game"
-        on.click={session.leave()}
+        aria-label="How to play"
+        data-tip="How to play"
+        on.click={@shows_help = true}
       >
-        <Icon name={icons.log_out}/>
+        <Icon name={icons.circle_question_mark}/>
       </button>
-    }
+      <button
+        class="ghost icon"
+        aria-label={@sound_label}
+        data-tip={@sound_label}
+        on.click={sound.toggle()}
+      >
+        <Icon name={if sound.is_on { icons.volume_2 } else { icons.volume_x }}/>
+      </button>
+      if not session.on_offer.is_empty() {
+        <button
+          class="ghost icon"
+          aria-label="Leave the game"
+          data-tip="Leave the game"
+          on.click={session.leave()}
+        >
+          <Icon name={icons.log_out}/>
+        </button>
+      }
+    </div>
   </header>
   if @shows_help { <Help on.close={@shows_help = false}/> }
 }
