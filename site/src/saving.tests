@@ -163,3 +163,14 @@ test "by the next menu, every tab's wins are saved, whichever came first and wha
   saved = json.decode<wins.Record>(tab.stored(:local, "record") else "")
   expect Request.all.map(request => saved.stars(request)) == [3, 2, 0]
 }
+
+test "a saved practice that can't be read is dropped, and the real game opens without it" {
+  set_time_limit(2m)
+  tab = steps.open_saved(steps.hare_game, steps.losing_pieces)
+  real_game = (tab.stored(:tab, "game") else "").strip_suffix("}") else ""
+  damaged = each(`[{"cutout":"dragon"}]`, "7")
+  tab.store(:tab, "game", real_game + `,"practice_pieces":` + damaged + "}")
+  tab.reload()
+  expect not tab.is_visible("Begin the eclipse") and not tab.is_visible("Back to my game")
+  expect steps.scores(tab) == "94, 103, 101" and tab.is_visible("Play again")
+}
