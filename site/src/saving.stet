@@ -9,20 +9,22 @@ import ./sitting { Sitting }
 import ./wins
 
 // Only your own moves are saved. They're played again through the rules, so no save can break one.
-data SavedGame {
+pub data SavedGame {
   setup: Setup? = none,
   pieces: List<Piece> = [],
   practice_pieces: List<Piece>? = none,
   last_setup: Setup? = none,
 }
 
-SavedGame is Json
+pub SavedGame is Json
 
-live saved_game = storage.slot("game", SavedGame {}, area: :tab)
+pub fn read_save(text: Str) -> SavedGame? { json.try_decode<SavedGame>(text) }
+
+live saved_game = storage.slot("game", SavedGame {}, from_text: read_save, area: :tab)
 live record = storage.slot("record", wins.Record {})
 
 // These are never written, so they have just what's in storage.
-live stored_game = storage.slot("game", SavedGame {}, area: :tab)
+live stored_game = storage.slot("game", SavedGame {}, from_text: read_save, area: :tab)
 live stored_record = storage.slot("record", wins.Record {})
 
 // What was left in storage when this page's game was refused.

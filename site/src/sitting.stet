@@ -61,6 +61,7 @@ pub fn Sitting.end_practice(edit self) {
 
 // A practice that the rules refuse is dropped, so that it can't cost you the real game.
 pub fn restore(setup: Setup, pieces: [Piece], practice_pieces: List<Piece>?) -> Sitting? {
+  claim (result is none) == (game.replay(setup, pieces) is none)
   claim if result is some(restored) {
     restored.real.setup == setup and restored.real.draft.pieces.you == pieces
   }
