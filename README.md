@@ -71,8 +71,8 @@ empty hand and the same moon. The usual rules apply, and the rivals answer your 
 - Back to my game forgets the practice, and returns to the real game's results.
 - If a practice is unfinished, Back to my game, Leave and a friend's link ask first. Leave, Play
   again and beginning a link's game forget both the practice and the real game.
-- Both outlast a reload. Old saves and links are real games. If the rules refuse a saved practice,
-  the real game opens without it.
+- Both outlast a reload. Old saves and links are real games. If a saved practice can't be read, or
+  the rules refuse it, the real game opens without it.
 
 **Shadows only.** This switch in the results shows each lit cell of all three suns as plain shadow or
 plain sunlight, at any point of the replay. The ghosts of what's under the moon go too. Switching it
@@ -173,8 +173,9 @@ tested.
   request, rivals and moon. It never earns a win, and beginning, playing or ending it leaves the real
   game as it was. (`sitting.stet`)
 - **A restored game or practice** has the saved deal, request and rivals, that deal's moon, and just
-  the pieces that you saved in it. That a valid save of either is accepted, and that the rivals pin
-  the same pieces again, is only tested. (`game.replay`, `sitting.restore`)
+  the pieces that you saved in it. A practice's pieces never decide whether the real game opens. That
+  a valid save of either is accepted, that the real game is still read when its practice can't be,
+  and that the rivals pin the same pieces again, is only tested. (`game.replay`, `sitting.restore`)
 
 These also rely on Stet's experimental model of a page.
 

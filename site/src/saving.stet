@@ -18,7 +18,22 @@ pub data SavedGame {
 
 pub SavedGame is Json
 
-pub fn read_save(text: Str) -> SavedGame? { json.try_decode<SavedGame>(text) }
+// The part of a save that no damage to its practice may spoil.
+data RealGame { setup: Setup, pieces: List<Piece> }
+
+RealGame is Json
+
+pub fn read_save(text: Str) -> SavedGame? {
+  if json.try_decode<SavedGame>(text) is some(whole) { return whole }
+  real = try (json.try_decode<RealGame>(text) else read_before_practice(text))
+  SavedGame { setup: real.setup, pieces: real.pieces }
+}
+
+// The save may not even be JSON any more, but the real game's pieces are the first list in it.
+fn read_before_practice(text: Str) -> RealGame? {
+  (start, _) = text.cut_text("],")
+  if start == text { none } else { json.try_decode<RealGame>(start + "]}") }
+}
 
 live saved_game = storage.slot("game", SavedGame {}, from_text: read_save, area: :tab)
 live record = storage.slot("record", wins.Record {})
