@@ -15,6 +15,12 @@ Pick a card, and click your sun to pin it. With a finger, or a pen on a tablet, 
 then press Pin. With keys, 1 to 9 pick, the arrows move, R turns, F flips, Enter pins and Escape puts
 the cutout back.
 
+Enter pins only while the sun has the focus, so that it can still press buttons. While you hold a
+cutout, an arrow key gives the sun the focus. The letter and number keys go by the character that's
+typed, so R and F do nothing in a Russian layout, and a French one needs Shift to pick a card.
+
+The promises below about what fits a window are for the browser's usual text size.
+
 Cover the orange cells and keep off the pale ones. The bigger a cell's dot, the likelier the moon is
 to take it. Afterward you can replay the eclipse, read notes on your picks and practice from one, or
 copy a link that gives a friend the same packs and the same moon. If the link can't be copied, it's
@@ -233,5 +239,6 @@ It's all in `site/src`. The rules are `grid`, `cutouts`, `requests`, `draft`, `s
 `outlook`, `rivals`, `game`, `notes`, `sitting`, `replay` and `wins`, which have no vars or views.
 `session` holds the real game and any practice, and `theater` and the `_picture` files draw them.
 `menu`, `play` and `results` are the three panels, and `notebook` is the results' table of notes.
+`presses` drops the rest of a double press before anything else hears it.
 
 The page uses Stet's look, icons, dialog, toasts, tooltips, shortcuts and extra/data_table.

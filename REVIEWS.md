@@ -1,5 +1,8 @@
 # Reviews
 
+Nothing below is still open. The three bugs have been fixed, as has the toolbar over the sun, and
+README.md has the owner's answers to the other questions.
+
 ## 2027-01-08, of 512ce28
 
 I drove the built site in headless Chromium, with a mouse, keys and emulated touch.
