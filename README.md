@@ -116,7 +116,8 @@ dialog that you've opened since.
 
 The same goes for a click or tap that makes the last pin of a game or a practice. And for a second
 after that pin, however you made it, no click or tap anywhere in the results does anything. So a
-double press on Pin neither dismisses the verdict nor rewinds the suns.
+double press on Pin neither dismisses the verdict nor rewinds the suns. That second begins once the
+results are drawn, however slow that is.
 
 ## The rules
 
@@ -213,7 +214,7 @@ These have no claims:
   the mouse, touch and keys, windows from 320 by 200 up, and which notes are struck. Its tests read
   back the figures that it shows, and from the canvas's pixels, dots and rows of cells of each
   request.
-- Back and Forward. The scripts in `site/test` drive a real Chromium, which keeps pages for Back as a
+- Back and Forward. Two scripts in `site/test` drive a real Chromium, which keeps pages for Back as a
   page test's tab doesn't. Random mixes of play, links, reloads, Back and Forward are compared with
   a plain model.
 - What the results show: the notes' words, the Total line, a chosen note's pieces and Shadows only.

@@ -29,6 +29,8 @@ action spend(spot: Spot) {
 pub action shield_results() {
   restart if running
 
+  // On a slow phone, drawing the results could use up the whole second.
+  await next_draw()
   if @last_release is some(spot) { spend(spot) }
   await sleep(1s)
 }
