@@ -1,4 +1,5 @@
 import test_tabs { BrowserTab, css, role, wait }
+import ./samples
 import ./steps { aim, click_here, open_game, pixels, plaque, round, sun, tremble }
 
 with test_tabs
@@ -85,7 +86,7 @@ fn expect_tap_aims(tab: BrowserTab) {
 
 test "a finger that's on the sun as a game ends can aim in the next game" {
   set_time_limit(2m)
-  (tab, last) = steps.open_last_round(steps.ship_win)
+  (tab, last) = steps.open_last_round(samples.ship_win)
   tab.tap(last.cutout.title)
   tab.finger_down(sun(), pixels(tab, 5), pixels(tab, 19))
   tab.press("enter")

@@ -1,7 +1,7 @@
 // No damage to a saved practice loses the real game.
 import json
+import ./samples { hare_game, losing_pieces, winning_pieces }
 import ./saving { SavedGame, read_save }
-import ./steps { hare_game, losing_pieces, winning_pieces }
 
 const sound_save = SavedGame {
   setup: hare_game,

@@ -1,5 +1,7 @@
 import test_tabs { css, open_tab, role, wait }
-import ./steps { open_game, plaque, read_row, round }
+import ./canvases { read_row }
+import ./samples
+import ./steps { open_game, plaque, round }
 import ./game
 
 with test_tabs
@@ -51,8 +53,8 @@ test "what a request's stars mean can be read with the keyboard" {
 
 test "on every screen, whatever has a tooltip can be reached by Tab" {
   set_time_limit(2m)
-  pieces = game.rehearsal(steps.ship_win).draft.pieces.you
-  for tab in [open_tab("/"), open_game(), steps.open_saved(steps.ship_win, pieces)] {
+  pieces = game.rehearsal(samples.ship_win).draft.pieces.you
+  for tab in [open_tab("/"), open_game(), steps.open_saved(samples.ship_win, pieces)] {
     tips = ":is([data-tip], [title])"
     expect 0 < tab.count(css(tips)) == tab.count(css("{tips}:is(button:enabled, [tabindex='0'])"))
   }

@@ -1,5 +1,6 @@
 import test_tabs { wait }
-import ./steps { ship_win }
+import ./samples { ship_win }
+import ./steps
 
 type RefusingCopier {}
 

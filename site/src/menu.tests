@@ -1,7 +1,8 @@
 import test_tabs { BrowserTab, css, open_tab, wait }
 import ./requests { Request }
 import ./rivals { Skill }
-import ./steps { teapot_tie }
+import ./samples { teapot_tie }
+import ./steps
 
 with test_tabs
 

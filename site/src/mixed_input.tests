@@ -2,8 +2,9 @@
 import random
 import test_tabs { BrowserTab, css }
 import ./cutouts { Piece }
-import ./game { Game, Setup }
+import ./game { Game }
 import ./grid { Cell }
+import ./samples
 import ./steps { aim, click_here, pixels, sun }
 import ./words
 
@@ -35,9 +36,7 @@ type Mover = pick | mouse | keys | finger
 data Model { playing: Game, held: Piece? = none, mover: Mover = :pick, mouse: Cell? = none }
 
 // This is the game that steps.open_game begins.
-fn Model.new() -> Model {
-  Model { playing: Game(Setup { deal: 3, request: :hare, skill: :novices }) }
-}
+fn Model.new() -> Model { Model { playing: Game(samples.hare_game) } }
 
 fn Model.pick(edit self, card: Int, if_empty: Cell) {
   cutout = @playing.draft.packs.you[card]

@@ -1,9 +1,8 @@
 import test_tabs { BrowserTab, css, role, wait }
 import ./cutouts { Piece }
 import ./game { Setup }
-import ./steps {
-  hare_game, lucks, note_lines, open_saved, piece_at, scores, teapot_tie, winning_pieces,
-}
+import ./samples { hare_game, piece_at, teapot_tie, winning_pieces }
+import ./steps { lucks, note_lines, open_saved, scores }
 
 with test_tabs
 
@@ -12,7 +11,7 @@ test "the results have a note for each round, and the moon's luck, and play has 
   tab = open_saved(hare_game, winning_pieces[..7])
   expect note_lines(tab).is_empty() and lucks(tab).is_empty()
   steps.pin_piece(tab, winning_pieces[7])
-  expect note_lines(tab) == steps.winning_notes
+  expect note_lines(tab) == samples.winning_notes
   expect lucks(tab) == ["The moon's luck after round 3 +0.25", "The moon's luck after round 6 0"]
   expect tab.is_visible("Your biggest miss was in round 1.")
   expect tab.count(role(:img, "Biggest miss")) == 1
@@ -62,9 +61,9 @@ const teapot_lines: List<Text> = [
 
 test "the notes say what each cutout scored, with a total, and a practice has its own figures" {
   set_time_limit(3m)
-  tab = open_saved(hare_game, steps.spilling_pieces[..7])
+  tab = open_saved(hare_game, samples.spilling_pieces[..7])
   expect not tab.is_visible("Scored") and not tab.is_visible("Total")
-  steps.pin_piece(tab, steps.spilling_pieces[7])
+  steps.pin_piece(tab, samples.spilling_pieces[7])
   expect tab.texts(css(".notebook th")) == ["Round", "Mine", "Best", "Missed", "Scored"]
   expect scores(tab) == "85, 103, 101" and my_lines(tab) == spilling_lines
   expect tab.texts(css("tr:has(.mark) td:first-child")) == ["1"]
@@ -84,7 +83,7 @@ test "the notes say what each cutout scored, with a total, and a practice has it
 
 test "Scored is for the end of the game, whatever the replay shows, and Total can't be chosen" {
   set_time_limit(3m)
-  tab = open_saved(teapot_tie, steps.teapot_pieces)
+  tab = open_saved(teapot_tie, samples.teapot_pieces)
   expect scores(tab) == "71, 94, 96" and my_lines(tab) == teapot_lines
   expect lucks(tab) == ["The moon's luck after round 3 +6.75", "The moon's luck after round 6 −4"]
 
@@ -113,7 +112,7 @@ fn expect_table_fits(tab: BrowserTab) {
 
 test "on a phone that's 320 wide, every column fits, and my sun is in view as I choose notes" {
   set_time_limit(3m)
-  tab = open_saved(hare_game, steps.spilling_pieces, has_touch_screen: true)
+  tab = open_saved(hare_game, samples.spilling_pieces, has_touch_screen: true)
   tab.set_reduced_motion(true)
   tab.resize(320, 568)
   expect_table_fits(tab)

@@ -4,7 +4,7 @@ import ./eclipse { Course, Veer }
 import ./game { Setup }
 import ./grid { Cell }
 import ./requests { Request }
-import ./steps { hare_game, piece_at, winning_pieces }
+import ./samples { hare_game, piece_at, winning_pieces }
 
 fn play(setup: Setup, pieces: [Piece]) -> Game {
   game.replay(setup, pieces) else panic("a piece was refused")
@@ -18,11 +18,11 @@ test "mine is the best if it ties, and otherwise a master's piece is" {
 }
 
 test "a cutout scores its cells in the final light, and none under the moon or off the sun" {
-  hare = review(play(hare_game, steps.spilling_pieces))
+  hare = review(play(hare_game, samples.spilling_pieces))
   expect hare.notes.map(note => note.scored) == [0, 23, 20, 19, 16, 13, 7, -13]
   expect hare.total_missed() == 255 and hare.total_scored() == 85
 
-  teapot = review(play(steps.teapot_tie, steps.teapot_pieces))
+  teapot = review(play(samples.teapot_tie, samples.teapot_pieces))
   expect teapot.notes.map(note => note.scored) == [25, 18, 18, 2, 3, 3, 2, 0]
   expect teapot.total_missed() == 175 and teapot.total_scored() == 71
 }

@@ -1,5 +1,7 @@
 import test_tabs { css, wait }
-import ./steps { aim, open_game, pin, plaque, read_row, round, ship_win }
+import ./canvases { read_row }
+import ./samples { ship_win }
+import ./steps { aim, open_game, pin, plaque, round }
 
 with test_tabs
 

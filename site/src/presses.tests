@@ -1,6 +1,7 @@
 import random
 import test_tabs { BrowserTab, css, wait }
-import ./steps { aim, click_here, hare_game, losing_pieces, open_game, round, scores, sun }
+import ./samples { hare_game, losing_pieces }
+import ./steps { aim, click_here, open_game, round, scores, sun }
 
 with test_tabs
 
@@ -82,7 +83,7 @@ test "a double click beside the help pins nothing, but a later click there does"
   expect_fan_in_hand(tab)
   wait(2s)
   press_at(tab, :mouse, beside_help)
-  expect steps.pinned(tab) == [steps.piece_at(:fan, 1, 12)]
+  expect steps.pinned(tab) == [samples.piece_at(:fan, 1, 12)]
 }
 
 // All that a press could change: what shows, what's chosen, what's saved and where the focus is.
@@ -162,7 +163,7 @@ test "a press that begins within the second is ignored to its end, and so is a r
   tab.pointer_up()
   expect state_of(tab) == before
   click_here(tab)
-  expect steps.pinned(tab) == [steps.piece_at(:fan, 22, 16)]
+  expect steps.pinned(tab) == [samples.piece_at(:fan, 22, 16)]
 }
 
 test "after a double click on Stay, the keys work at once, and so does a click 25 pixels away" {
@@ -189,7 +190,7 @@ test "a click counts at once if a key closed the dialog, even where the dialog w
   expect tab.is_visible(css("dialog"))
   tab.press("escape")
   press_at(tab, :mouse, on_sun)
-  expect steps.pinned(tab) == [steps.piece_at(:fan, 20, 12)]
+  expect steps.pinned(tab) == [samples.piece_at(:fan, 20, 12)]
 }
 
 fn hold_last_key(width: Int, height: Int, pointer: Pointer) -> BrowserTab {

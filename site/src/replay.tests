@@ -1,10 +1,12 @@
-import test_tabs { BrowserTab, css, role, wait }
+import test_tabs { BrowserTab, TestColor, css, role, wait }
+import ./canvases { Canvas, read_marks, read_row }
 import ./cutouts { Piece }
 import ./draft { Puppeteer }
 import ./game
 import ./grid
+import ./samples { hare_game, losing_pieces, winning_pieces }
 import ./scoring
-import ./steps { expected_scores, hare_game, losing_pieces, read_row, scores, winning_pieces }
+import ./steps { expected_scores, scores }
 
 with test_tabs
 
@@ -15,36 +17,6 @@ fn open_results(pieces: List<Piece>) -> BrowserTab {
 }
 
 fn chosen(tab: BrowserTab) -> List<Text> { tab.texts(css(".notebook [aria-current=true]")) }
-
-// The color at a point of a sun, which is measured in cells.
-fn color_at(tab: BrowserTab, who: Str, x: F64, y: F64) -> (Int, Int, Int) {
-  canvas = css(".{who} .shadows")
-  cell = tab.bounding_box(canvas).width / 39.0
-  color = tab.color_at(canvas, (x + 7.0) * cell, (y + 7.0) * cell)
-  (color.r, color.g, color.b)
-}
-
-// Reads a note's pieces by their marks: "/" for stripes, "*" for a diamond, and "X" for both.
-fn read_marks(tab: BrowserTab, who: Str, row: Int, from: Int, to: Int) -> Text {
-  var marks = ""
-  for column in from..=to {
-    (x, y) = (F64(column), F64(row))
-    (red, green, _) = color_at(tab, who, x + 0.72, y + 0.28)
-    is_tinted = green > red
-    has_stripe = is_tinted and color_at(tab, who, x + 0.25, y + 0.25).0 > red + 40
-    has_diamond = is_tinted and color_at(tab, who, x + 0.5, y + 0.5).0 > red + 100
-    marks.add(mark_for(has_stripe, has_diamond))
-  }
-
-  marks
-}
-
-table mark_for(has_stripe: Bool, has_diamond: Bool) -> Str {
-  true  | true  => "X"
-  true  | false => "/"
-  false | true  => "*"
-  false | false => "."
-}
 
 test "a chosen note rewinds to its pick, and shows my piece and the best, until the slider moves" {
   set_time_limit(2m)
@@ -102,7 +74,8 @@ test "Shadows only and a note each clear the other, and the switch outlasts the 
 
   // The first is a match, the second a spill, and the third a bare cell of the hare.
   tab.type("Replay the eclipse", "8")
-  expect color_at(tab, "you", 2.5, 16.5) == color_at(tab, "you", 3.5, 16.5)
+  canvas = Canvas(tab, "you")
+  expect canvas.color_at(2.5, 16.5) == canvas.color_at(3.5, 16.5)
   expect read_row(tab, "you", 19, 11, 11) == "."
   tab.press_in("Shadows only", "space")
   expect read_row(tab, "you", 16, 2, 3) == "#x" and read_row(tab, "you", 19, 11, 11) == "o"
@@ -124,19 +97,24 @@ test "with Shadows only, each lit cell of each sun is plain, in its middle and a
     tab.type("Replay the eclipse", "{step}")
     light = played.course.light(step)
     for who in Puppeteer.all {
+      canvas = Canvas(tab, who.name)
       shadow = scoring.shadow_of(played.draft.pieces.of(who)[..step])
       for cell in light.keys().filter(cell => cell.y is 15 | 16) {
         (x, y) = (F64(cell.x), F64(cell.y) + 0.5)
-        expect is_plain(color_at(tab, who.name, x + 0.5, y), shadow.has(cell))
+        expect is_plain(canvas.color_at(x + 0.5, y), shadow.has(cell))
         left = grid.cell_at(cell.x - 1, cell.y) else continue
         if light.has(left) and shadow.has(left) == shadow.has(cell) {
-          expect is_plain(color_at(tab, who.name, x, y), shadow.has(cell))
+          expect is_plain(canvas.color_at(x, y), shadow.has(cell))
         }
       }
     }
   }
 }
 
-fn is_plain(color: (Int, Int, Int), is_covered: Bool) -> Bool {
-  if is_covered { color == (25, 15, 36) } else { color.0 >= 254 and color.1 >= 215 }
+fn is_plain(color: TestColor, is_covered: Bool) -> Bool {
+  if is_covered {
+    (color.r, color.g, color.b) == (25, 15, 36)
+  } else {
+    color.r >= 254 and color.g >= 215
+  }
 }

@@ -1,5 +1,7 @@
 import test_tabs { BrowserTab, css, open_tab, wait }
-import ./steps { open_game, plaque, play_to_lose, play_to_win, read_row, ship_win, teapot_tie }
+import ./canvases { read_row }
+import ./samples { ship_win, teapot_tie }
+import ./steps { open_game, plaque, play_to_lose, play_to_win }
 
 with test_tabs
 
@@ -87,7 +89,11 @@ fn expect_play_again_in_view(tab: BrowserTab, width: Int, height: Int) {
 test "all of Play again is in view when the results open, after a game or a practice" {
   set_time_limit(4m)
   (width, height) = each((360, 640), (390, 750), (1366, 650))
-  tab = steps.open_saved(steps.hare_game, steps.spilling_pieces[..7], has_touch_screen: width < 400)
+  tab = steps.open_saved(
+    samples.hare_game,
+    samples.spilling_pieces[..7],
+    has_touch_screen: width < 400,
+  )
   tab.resize(width, height)
   steps.pin(tab, "Key", 10, 23)
   expect_play_again_in_view(tab, width, height)
@@ -121,7 +127,7 @@ test "Play again is in view under a practice's long verdict, in the shortest pan
 test "a double press on the last Pin leaves the verdict and the final shadows showing" {
   set_time_limit(3m)
   (width, height) = each((360, 640), (1366, 650))
-  tab = steps.open_saved(steps.hare_game, steps.spilling_pieces[..7])
+  tab = steps.open_saved(samples.hare_game, samples.spilling_pieces[..7])
   tab.resize(width, height)
   tab.click("Key")
   tab.double_click("Pin")

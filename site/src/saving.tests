@@ -1,5 +1,6 @@
 import test_tabs { css, open_tab, role, wait }
-import ./steps { open_game, pin, play_to_lose, play_to_win, round, ship_win, teapot_tie }
+import ./samples { ship_win, teapot_tie }
+import ./steps { open_game, pin, play_to_lose, play_to_win, round }
 
 with test_tabs
 
@@ -166,7 +167,7 @@ test "by the next menu, every tab's wins are saved, whichever came first and wha
 
 test "a saved practice that can't be read is dropped, and the real game opens without it" {
   set_time_limit(2m)
-  tab = steps.open_saved(steps.hare_game, steps.losing_pieces)
+  tab = steps.open_saved(samples.hare_game, samples.losing_pieces)
   real_game = (tab.stored(:tab, "game") else "").strip_suffix("}") else ""
   damaged = each(`[{"cutout":"dragon"}]`, "7")
   tab.store(:tab, "game", real_game + `,"practice_pieces":` + damaged + "}")

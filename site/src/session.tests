@@ -1,6 +1,7 @@
 import test_tabs { BrowserTab, css, open_tab, role, wait }
 import ./game
-import ./steps { hare_game, losing_pieces, note_lines, round, scores, ship_win, winning_pieces }
+import ./samples { hare_game, losing_pieces, ship_win, winning_pieces }
+import ./steps { note_lines, round, scores }
 
 with test_tabs
 
@@ -40,10 +41,10 @@ test "a practice has its own results and notes, and one from those still goes ba
   expect tab.texts(css(".name")) == ["Ribbon", "Key", "Leaf", "Comb"]
   expect tab.count(css("[aria-pressed=true]")) == 0 and note_lines(tab).is_empty()
 
-  for piece in steps.better_ending { steps.pin_piece(tab, piece) }
+  for piece in samples.better_ending { steps.pin_piece(tab, piece) }
   expect is_practice(tab) and scores(tab) == "117, 102, 101"
   expect tab.texts(css(".results li")).has("111 scored in your real game")
-  expect note_lines(tab)[..5] == steps.winning_notes[..5]
+  expect note_lines(tab)[..5] == samples.winning_notes[..5]
   expect note_lines(tab)[5..8].all(line => line.contains("| mine | 0 |"))
   expect note_lines(tab)[8] == "Total | | | 31.75 | +117"
 
@@ -56,7 +57,7 @@ test "a practice has its own results and notes, and one from those still goes ba
   tab.click("Back to my game")
   tab.click("Leave")
   expect not is_practice(tab) and scores(tab) == "111, 103, 101"
-  expect note_lines(tab) == steps.winning_notes and tab.count(css(".results li")) == 3
+  expect note_lines(tab) == samples.winning_notes and tab.count(css(".results li")) == 3
   expect tab.count(css(".hint span")) == 0
   expect stars_after_play_again(tab) == ["★☆☆", "☆☆☆", "☆☆☆"]
 }

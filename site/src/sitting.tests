@@ -1,5 +1,5 @@
 import ./draft { Puppeteer }
-import ./steps { hare_game, losing_pieces, piece_at, winning_pieces }
+import ./samples { hare_game, losing_pieces, piece_at, winning_pieces }
 
 fn real_game(pieces: [Piece]) -> Sitting {
   restore(hare_game, pieces, none) else panic("a piece was refused")
@@ -20,7 +20,7 @@ test "the same last piece earns a win in the real game, and none in a practice" 
 test "rivals answer a practice's picks, and a practice of it keeps the first real game" {
   var sitting = real_game(winning_pieces)
   sitting.practice_from(5)
-  for piece in steps.better_ending { _ = sitting.play(piece) }
+  for piece in samples.better_ending { _ = sitting.play(piece) }
   expect scores(sitting.shown()) == [117, 102, 101]
   sitting.practice_from(7)
   expect sitting.shown().score(:you) == 112

@@ -1,4 +1,5 @@
 import test_tabs
+import ./samples
 import ./steps { open_game, pin }
 
 type SilentGong {}
@@ -22,7 +23,7 @@ test "the closing tune rises for a shared win, and falls for a loss"
     with test_tabs, Gong = SilentGong {} {
   set_time_limit(2m)
   (setup, is_won) =
-    each((steps.teapot_tie, true), (game.Setup { ..steps.ship_win, deal: 42 }, false))
+    each((samples.teapot_tie, true), (game.Setup { ..samples.ship_win, deal: 42 }, false))
   tab = steps.finish(setup)
   expect tab.is_visible(test_tabs.css(".you.winner")) == is_won
   test_tabs.wait(2s)
@@ -35,7 +36,7 @@ test "wherever the closing tune is muted, no later note is struck"
     with test_tabs, Gong = SilentGong {} {
   set_time_limit(3m)
   heard = each(0..applause.size)
-  tab = steps.finish(steps.ship_win)
+  tab = steps.finish(samples.ship_win)
   test_tabs.wait(900ms + 200ms * heard)
   tab.click("Mute")
   test_tabs.wait(2s)

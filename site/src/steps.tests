@@ -1,72 +1,14 @@
-// Steps that the page tests share.
+// Steps that the page tests share, and what they read of the page's text and its save.
 import json { Json }
 import test_tabs { BrowserTab, css, open_blank_tab, open_tab }
-import ./cutouts { Cutout, Piece, Pose, QuarterTurns }
+import ./cutouts { Piece }
 import ./draft { Puppeteer }
 import ./game { Game, Setup }
-import ./grid { Cell, Coordinate }
+import ./samples { hare_game, winning_pieces }
 
-// If you play these as a rival would, you win the first and share the second with Moth.
-pub const ship_win = Setup { deal: 40, request: :ship, skill: :apprentices }
-pub const teapot_tie = Setup { deal: 999_999, request: :teapot, skill: :masters }
-
-pub const hare_game = Setup { deal: 3, request: :hare, skill: :novices }
-
-// In that game, these end 111, 103, 101.
-pub const winning_pieces: List<Piece> = [
-  piece_at(:wedge, 9, 5), piece_at(:fish, 14, 15), piece_at(:boot, 9, 19), piece_at(:bowl, 16, 11),
-  piece_at(:ribbon, 10, 16), piece_at(:comb, 3, 17), piece_at(:crescent, 16, 18),
-  piece_at(:key, 8, 18),
-]
-
-// And these end 94, 103, 101.
-pub const losing_pieces: List<Piece> = winning_pieces[..7] + [piece_at(:key, 21, 15)]
-
-// In place of the last three of either, these end 117, 102, 101.
-pub const better_ending: List<Piece> = [
-  piece_at(:comb, 5, 18, turns: 1),
-  piece_at(:flag, 17, 20, turns: 3),
-  piece_at(:flag, 2, 18),
-]
-
-// These end 85, 103, 101. The Wedge ends under the moon, and the Key hangs off the sun.
-pub const spilling_pieces: List<Piece> = [
-  piece_at(:wedge, 9, 5), piece_at(:fish, 14, 15), piece_at(:boot, 9, 19), piece_at(:bowl, 16, 10),
-  piece_at(:ribbon, 10, 16), piece_at(:comb, 3, 17), piece_at(:crescent, 17, 19),
-  piece_at(:key, 10, 23),
-]
-
-// In the deal of teapot_tie, these end 71, 94, 96. The last Bird is wholly off the sun.
-pub const teapot_pieces: List<Piece> = [
-  piece_at(:fan, 15, 10), piece_at(:cloud, 9, 10), piece_at(:bowl, 5, 13), piece_at(:leaf, 21, 11),
-  piece_at(:comb, 0, 9), piece_at(:egg, 24, 13), piece_at(:bird, 10, 7), piece_at(:bird, 0, 0),
-]
-
-pub const winning_notes: List<Text> = [
-  "1 | Wedge 0 | Fan +30 | 30 | 0",
-  "2 | Fish +23 | mine | 0 | +23",
-  "3 | Boot +19.75 | Boot +20 | 0.25 | +20",
-  "4 | Bowl +20 | Bowl +21.5 | 1.5 | +20",
-  "5 | Ribbon +16 | mine | 0 | +16",
-  "6 | Comb +13 | Comb +16 | 3 | +13",
-  "7 | Crescent +12 | Flag +14 | 2 | +12",
-  "8 | Key +7 | Key +8 | 1 | +7",
-  "Total | | | 37.75 | +111",
-]
-
-pub fn piece_at(
-  cutout: Cutout,
-  x: Coordinate,
-  y: Coordinate,
-  turns: QuarterTurns = 0,
-  is_flipped: Bool = false,
-) -> Piece {
-  Piece { cutout, pose: Pose { turns, is_flipped }, pin: Cell { x, y } }
-}
-
-// In deal 3, the moon comes from the north west, and veers left and then right.
 pub fn open_game() -> BrowserTab {
-  tab = open_tab("/?deal=3&request=hare&rivals=novices")
+  Setup { deal, request, skill } = hare_game
+  tab = open_tab("/?deal={deal}&request={request.name}&rivals={skill.name}")
   tab.set_frame_rate(4)
   tab.click("Begin the eclipse")
   tab
@@ -103,6 +45,22 @@ pub fn pin_piece(tab: BrowserTab, piece: Piece) {
   for _ in 0..piece.pose.turns { tab.click("Turn") }
   aim(tab, piece.pin.x, piece.pin.y)
   click_here(tab)
+}
+
+pub fn play_to_win(tab: BrowserTab) {
+  for piece in winning_pieces[..4] { pin_piece(tab, piece) }
+  expect tab.has_text(css(".news"), "comes back in round 8.")
+  pin_piece(tab, winning_pieces[4])
+  expect tab.has_text(css(".news"), "You won't see this pack again.")
+  for piece in winning_pieces[5..] { pin_piece(tab, piece) }
+}
+
+// Pins the first card of each pack in the middle of the sun.
+pub fn play_to_lose(tab: BrowserTab) {
+  for _ in 0..8 {
+    tab.click(css(".paper:first-child"))
+    tab.click("Pin")
+  }
 }
 
 // Opens a game in which you've pinned these already, which is quicker than playing them.
@@ -180,68 +138,4 @@ pub fn expect_begun(tab: BrowserTab, setup: Setup) {
   pin_piece(tab, piece)
   expected.play(piece)
   expect_game(tab, expected)
-}
-
-// Reads part of a row of a sun from its pixels. "." is sunlight, "o" the bare request, "#" a match,
-// "x" a spill, "+" and "-" the held cutout's gains and losses, "~" its paper over a match, and "m"
-// a cell that the moon shows through.
-pub fn read_row(tab: BrowserTab, who: Str, row: Int, from: Int, to: Int) -> Text {
-  canvas = css(".{who} .shadows")
-  cell = tab.bounding_box(canvas).width / 39.0
-  var marks = ""
-  for column in from..=to {
-    // This is off the middle of the cell, to miss any pin, dot or mark.
-    color = tab.color_at(canvas, (F64(column) + 7.22) * cell, (F64(row) + 7.22) * cell)
-    marks.add(if color.a < 200 { "m" } else { mark_for(color.r, color.g, color.b) })
-  }
-
-  marks
-}
-
-table mark_for(red: Int, green: Int, blue: Int) -> Str {
-  200..=255 | 175..=255 | 100..=255 => "."
-  200..=255 | 130..=174 | 50..=99   => "o"
-  15..=40   | 5..=25    | 25..=48   => "#"
-  125..=155 | 20..=45   | 50..=80   => "x"
-  10..=50   | 85..=120  | 70..=110  => "+"
-  195..=225 | 40..=75   | 65..=100  => "-"
-  75..=105  | 65..=100  | 105..=135 => "~"
-  _         | _         | _         => "?"
-}
-
-// The figures that the tests expect of this game came from a separate model of the rules.
-pub fn play_to_win(tab: BrowserTab) {
-  pin(tab, "Wedge", 9, 5)
-  pin(tab, "Fish", 14, 15)
-  pin(tab, "Boot", 9, 19)
-  pin(tab, "Bowl", 16, 11)
-  expect tab.has_text(css(".news"), "comes back in round 8.")
-  pin(tab, "Ribbon", 10, 16)
-  expect tab.has_text(css(".news"), "You won't see this pack again.")
-  pin(tab, "Comb", 3, 17)
-  pin(tab, "Crescent", 16, 18)
-  pin(tab, "Key", 8, 18)
-}
-
-// Pins the first card of each pack in the middle of the sun.
-pub fn play_to_lose(tab: BrowserTab) {
-  for _ in 0..8 {
-    tab.click(css(".paper:first-child"))
-    tab.click("Pin")
-  }
-}
-
-// Whether a bare cell of your sun is darker in the middle than sunlight is.
-pub fn has_dot(tab: BrowserTab, x: Int, y: Int) -> Bool {
-  canvas = css(".you .shadows")
-  cell = tab.bounding_box(canvas).width / 39.0
-  tab.color_at(canvas, (F64(x) + 7.5) * cell, (F64(y) + 7.5) * cell).r < 220
-}
-
-// How wide a bare cell's dot is, in twentieths of the cell.
-pub fn dot_width(tab: BrowserTab, x: Int, y: Int) -> Int {
-  canvas = css(".you .shadows")
-  cell = tab.bounding_box(canvas).width / 39.0
-  places = List.filled_by(17, i => F64(x) + 7.1 + F64(i) / 20.0)
-  places.count(across => tab.color_at(canvas, across * cell, (F64(y) + 7.5) * cell).r < 220)
 }

@@ -1,6 +1,8 @@
 import test_tabs { BrowserTab, css, open_tab, role, wait }
+import ./canvases { read_row }
 import ./grid { Coordinate }
-import ./steps { expected_scores, open_game, pin, plaque, read_row, scores, ship_win, teapot_tie }
+import ./samples { ship_win, teapot_tie }
+import ./steps { expected_scores, open_game, pin, plaque, scores }
 
 with test_tabs
 
@@ -28,7 +30,10 @@ test "the plaques give expected scores, in play and in the replay, but not after
 
   tab = open_game()
   for (step, now, at_end) in figures {
-    for piece in steps.winning_pieces[steps.pinned(tab).size..step] { steps.pin_piece(tab, piece) }
+    for piece in samples.winning_pieces[steps.pinned(tab).size..step] {
+      steps.pin_piece(tab, piece)
+    }
+
     expect scores(tab) == now and expected_scores(tab) == at_end
   }
 
@@ -66,7 +71,7 @@ test "the menu rehearses a game, and starts over for another request" {
 
 test "a doomed cell has a dot, and a safe one has none" {
   tab = open_game()
-  expect steps.has_dot(tab, 7, 8) and not steps.has_dot(tab, 21, 15)
+  expect canvases.has_dot(tab, 7, 8) and not canvases.has_dot(tab, 21, 15)
 }
 
 test "the likelier the moon is to take a cell, the bigger its dot" {
@@ -74,7 +79,7 @@ test "the likelier the moon is to take a cell, the bigger its dot" {
 
   // These cells go dark in none, one, two, three and all four of the endings.
   cells = [(21, 15), (3, 19), (2, 15), (2, 13), (7, 8)]
-  widths = cells.map(((x, y)) => steps.dot_width(tab, x, y))
+  widths = cells.map(((x, y)) => canvases.dot_width(tab, x, y))
   expect widths[0] == 0 and 0 < widths[1] < widths[2] < widths[3] < widths[4]
 }
 

@@ -1,5 +1,6 @@
 import random
 import test_tabs { css, role }
+import ./samples
 import ./steps { open_game, round }
 
 with test_tabs
@@ -56,7 +57,7 @@ test "on a small phone, a tap near the top of the sun aims there" {
     (360, 640, 17, 0, "1, 27, 26"),
   )
 
-  tab = steps.open_saved(steps.hare_game, [], has_touch_screen: true)
+  tab = steps.open_saved(samples.hare_game, [], has_touch_screen: true)
   tab.resize(width, height)
   tab.tap("Fan")
   tab.finger_down(steps.sun(), steps.pixels(tab, x), steps.pixels(tab, y))
@@ -69,7 +70,7 @@ test "on a small phone, a tap near the top of the sun aims there" {
 test "in any window, the buttons are full size and clear of the grid, whose cells a tap reaches" {
   set_time_limit(5m)
   has_touch_screen = each(true, false)
-  tab = steps.open_saved(steps.hare_game, [], has_touch_screen: has_touch_screen)
+  tab = steps.open_saved(samples.hare_game, [], has_touch_screen: has_touch_screen)
   tab.press("1")
   var dice = random.new(1)
   var windows: List<(Int, Int)> = [(320, 568), (568, 320), (360, 640), (844, 390), (1000, 352)]
