@@ -1,6 +1,9 @@
 import test_tabs { BrowserTab, css, role, wait }
 import ./samples
-import ./steps { aim, click_here, open_game, pixels, plaque, round, sun, tremble }
+import ./steps {
+  aim, click_here, finger_down_on, open_game, pixels, plaque, round, slide_finger_to, sun, tap_cell,
+  tremble,
+}
 
 with test_tabs
 
@@ -50,11 +53,10 @@ test "a right click turns the cutout without pinning it" {
 test "a tap places the cutout, a slide moves it from afar, and only Pin pins it" {
   tab = open_game()
   tab.tap("Fan")
-  tab.finger_down(sun(), pixels(tab, 11), pixels(tab, 15))
-  tab.finger_up()
+  tap_cell(tab, 11, 15)
   expect tab.texts(css(".gain"))[0] == "+30 right now"
-  tab.finger_down(sun(), pixels(tab, 5), pixels(tab, 22))
-  tab.finger_move(sun(), pixels(tab, 12), pixels(tab, 22))
+  finger_down_on(tab, 5, 22)
+  slide_finger_to(tab, 12, 22)
   tab.finger_up()
   expect round(tab) == "Round 1 of 8"
   tab.tap("Pin")
@@ -64,14 +66,13 @@ test "a tap places the cutout, a slide moves it from afar, and only Pin pins it"
 test "a slide survives a second finger, and another can follow one that was interrupted" {
   tab = open_game()
   tab.tap("Fan")
-  tab.finger_down(sun(), pixels(tab, 5), pixels(tab, 19))
+  finger_down_on(tab, 5, 19)
   tab.finger_down(sun(), pixels(tab, 20), pixels(tab, 5), finger: 2)
   tab.finger_up(finger: 2)
-  tab.finger_move(sun(), pixels(tab, 4), pixels(tab, 22))
+  slide_finger_to(tab, 4, 22)
   tab.cancel_touch()
   expect tab.texts(css(".gain"))[0] == "+30 right now"
-  tab.finger_down(sun(), pixels(tab, 18), pixels(tab, 15))
-  tab.finger_up()
+  tap_cell(tab, 18, 15)
   expect tab.texts(css(".gain"))[0] == "+2 right now"
 }
 
@@ -79,8 +80,7 @@ test "a slide survives a second finger, and another can follow one that was inte
 fn expect_tap_aims(tab: BrowserTab) {
   tab.tap(css(".paper:first-child"))
   expect tab.texts(css(".gain"))[0] != "0 right now"
-  tab.finger_down(sun(), pixels(tab, 0), pixels(tab, 24))
-  tab.finger_up()
+  tap_cell(tab, 0, 24)
   expect tab.texts(css(".gain"))[0] == "0 right now"
 }
 
@@ -88,10 +88,10 @@ test "a finger that's on the sun as a game ends can aim in the next game" {
   set_time_limit(2m)
   (tab, last) = steps.open_last_round(samples.ship_win)
   tab.tap(last.cutout.title)
-  tab.finger_down(sun(), pixels(tab, 5), pixels(tab, 19))
+  finger_down_on(tab, 5, 19)
   tab.press("enter")
   tab.finger_up()
-  wait(1s)
+  steps.wait_out_first_second()
   tab.tap("Play again")
   tab.tap("Begin the eclipse")
   expect_tap_aims(tab)
@@ -103,8 +103,8 @@ test "whatever happens while a finger is on the sun, the next one can aim" {
   set_time_limit(3m)
   tab = open_game()
   tab.tap("Fan")
-  tab.finger_down(sun(), pixels(tab, 5), pixels(tab, 19))
-  tab.finger_move(sun(), pixels(tab, 15), pixels(tab, 19))
+  finger_down_on(tab, 5, 19)
+  slide_finger_to(tab, 15, 19)
   match each(Interruption.pin, :put_back, :swap, :read_rules, :leave) {
     :pin => tab.press("enter")
     :put_back => tab.press("escape")
@@ -182,7 +182,7 @@ test "once the mouse has left the sun, a cutout that's picked by its number appe
 
 test "a finger's last touch doesn't count as a mouse" {
   tab = open_game()
-  tab.finger_down(sun(), pixels(tab, 11), pixels(tab, 15))
+  finger_down_on(tab, 11, 15)
   if each(true, false) { tab.finger_up() }
   tab.press("1")
   expect gain(tab) == "+23"
@@ -193,6 +193,8 @@ test "as a dialog closes, the mouse takes the cutout only if it has moved meanwh
   tab = open_nudged_fan()
   (square, x, y) = (tab.bounding_box(sun()), pixels(tab, 18), pixels(tab, 15))
   tab.press_in("How to play", "enter")
+
+  // The browser needs time to report that the dialog has come over the resting mouse.
   wait(1s)
   has_moved = each(false, true)
   if has_moved { tab.hover("On with the show") }
@@ -231,7 +233,7 @@ test "in the next game, a pick appears under the mouse only if that's still on t
 test "a finger that trembles on the sun doesn't undo the arrow keys either" {
   tab = open_game()
   tab.tap("Fan")
-  tab.finger_down(sun(), pixels(tab, 5), pixels(tab, 19))
+  finger_down_on(tab, 5, 19)
   for key in "left down down down".words() { tab.press(key) }
   tab.finger_move(sun(), pixels(tab, 5) + 3.0, pixels(tab, 19))
   expect gain(tab) == "+30"
@@ -265,8 +267,7 @@ test "Pin refuses a cutout that the mouse left at the edge, until an arrow key m
 test "a finger can aim and pin a cutout that the mouse left at the edge" {
   tab = open_stranded_fan()
   expect tab.is_disabled("Pin")
-  tab.finger_down(sun(), pixels(tab, 11), pixels(tab, 15))
-  tab.finger_up()
+  tap_cell(tab, 11, 15)
   expect gain(tab) == "+30"
   tab.tap("Pin")
   expect plaque(tab, "you") == "You 30 30 matched − 0 spilled"

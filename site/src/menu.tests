@@ -1,4 +1,4 @@
-import test_tabs { BrowserTab, css, open_tab, wait }
+import test_tabs { BrowserTab, css, open_tab }
 import ./requests { Request }
 import ./rivals { Skill }
 import ./samples { teapot_tie }
@@ -6,41 +6,36 @@ import ./steps
 
 with test_tabs
 
-fn chosen(tab: BrowserTab) -> List<Text> { tab.texts(css(".menu [aria-pressed=true]")) }
+fn menu_choices(tab: BrowserTab) -> List<Text> { tab.texts(css(".menu [aria-pressed=true]")) }
 
 fn leave(tab: BrowserTab) {
   tab.click("Leave the game")
   tab.click("Leave")
 }
 
-fn play_again(tab: BrowserTab) {
-  wait(1s)
-  tab.click("Play again")
-}
-
 test "after a reload, Play again offers the finished game's request and rivals" {
   set_time_limit(2m)
   tab = steps.finish(teapot_tie)
   tab.reload()
-  play_again(tab)
-  expect chosen(tab) == ["Teapot", "Masters"]
+  steps.play_again(tab)
+  expect menu_choices(tab) == ["Teapot", "Masters"]
 }
 
 test "after a reload, Leave offers the unfinished game's request and rivals" {
   tab = steps.open_saved(teapot_tie, [])
   leave(tab)
-  expect chosen(tab) == ["Teapot", "Masters"]
+  expect menu_choices(tab) == ["Teapot", "Masters"]
 }
 
 test "a friend's link offers its own request and rivals, until you stay with your game" {
   set_time_limit(2m)
   tab = steps.open_saved(teapot_tie, [])
   tab.visit("/?deal=40&request=ship&rivals=apprentices")
-  expect chosen(tab) == ["Ship", "Apprentices"]
+  expect menu_choices(tab) == ["Ship", "Apprentices"]
   tab.click("Begin the eclipse")
   tab.click("Stay")
   leave(tab)
-  expect chosen(tab) == ["Teapot", "Masters"]
+  expect menu_choices(tab) == ["Teapot", "Masters"]
 }
 
 type Detour = nothing | reload_game | reload_menu | decline_link | fill_storage
@@ -59,7 +54,7 @@ test "game after game, whatever comes between, the menu offers the one that this
       :reload_game => tab.reload()
       :decline_link => {
         tab.visit("/?deal=40&request=ship&rivals=masters")
-        expect chosen(tab) == ["Ship", "Masters"]
+        expect menu_choices(tab) == ["Ship", "Masters"]
         tab.click("Begin the eclipse")
         tab.click("Stay")
       }
@@ -69,10 +64,10 @@ test "game after game, whatever comes between, the menu offers the one that this
 
     leave(tab)
     if detour == :reload_menu { tab.reload() }
-    expect chosen(tab) == ["{request.title}", "{skill.title}"]
+    expect menu_choices(tab) == ["{request.title}", "{skill.title}"]
   }
 
-  expect chosen(open_tab("/")) == ["Hare", "Novices"]
+  expect menu_choices(open_tab("/")) == ["Hare", "Novices"]
   tab.visit("/?deal=40&request=teapot&rivals=masters")
-  expect chosen(tab) == ["Teapot", "Masters"]
+  expect menu_choices(tab) == ["Teapot", "Masters"]
 }

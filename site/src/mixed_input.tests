@@ -5,7 +5,7 @@ import ./cutouts { Piece }
 import ./game { Game }
 import ./grid { Cell }
 import ./samples
-import ./steps { aim, click_here, pixels, sun }
+import ./steps { aim, click_here, finger_down_on, slide_finger_to, sun, tap_cell }
 import ./words
 
 with test_tabs
@@ -70,9 +70,9 @@ fn Model.pin(edit self) {
 
 fn card_at(card: Int) -> Text { css(".paper:nth-child({card + 1})") }
 
-fn act(tab: BrowserTab, edit model: Model, chosen: Act, card: Int, place: Cell) {
-  Log.line("{chosen.name} (card {card}, column {place.x})")
-  match chosen {
+fn act(tab: BrowserTab, edit model: Model, next: Act, card: Int, place: Cell) {
+  Log.line("{next.name} (card {card}, column {place.x})")
+  match next {
     :point => {
       aim(tab, place.x, place.y)
       model.move_mouse(place)
@@ -112,13 +112,12 @@ fn act(tab: BrowserTab, edit model: Model, chosen: Act, card: Int, place: Cell) 
       model.held = none
     }
     :tap => {
-      tab.finger_down(sun(), pixels(tab, place.x), pixels(tab, place.y))
-      tab.finger_up()
+      tap_cell(tab, place.x, place.y)
       model.put(place, :finger)
     }
     :slide => {
-      tab.finger_down(sun(), pixels(tab, 5), pixels(tab, 20))
-      tab.finger_move(sun(), pixels(tab, 6), pixels(tab, 20))
+      finger_down_on(tab, 5, 20)
+      slide_finger_to(tab, 6, 20)
       tab.finger_up()
       model.shift_right(:finger)
     }
@@ -186,8 +185,8 @@ test "with any mix of mouse, keys and fingers, a cutout can be aimed, and is pin
   var model = Model()
   for _ in 0..7 {
     for _ in 0..7 {
-      chosen = any_of(edit dice, Act.all)
-      act(tab, edit model, chosen, dice.below(2), any_of(edit dice, places))
+      next = any_of(edit dice, Act.all)
+      act(tab, edit model, next, dice.below(2), any_of(edit dice, places))
       expect_model(tab, model)
     }
 
@@ -198,8 +197,8 @@ test "with any mix of mouse, keys and fingers, a cutout can be aimed, and is pin
 }
 
 fn expect_acts(tab: BrowserTab, edit model: Model, acts: [Act], card: Int) {
-  for chosen in acts {
-    act(tab, edit model, chosen, card, Cell { x: 24, y: 15 })
+  for next in acts {
+    act(tab, edit model, next, card, Cell { x: 24, y: 15 })
     expect_model(tab, model)
   }
 }

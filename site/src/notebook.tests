@@ -1,4 +1,4 @@
-import test_tabs { BrowserTab, css, role, wait }
+import test_tabs { BrowserTab, css, role }
 import ./cutouts { Piece }
 import ./game { Setup }
 import ./samples { hare_game, piece_at, teapot_tie, winning_pieces }
@@ -68,9 +68,7 @@ test "the notes say what each cutout scored, with a total, and a practice has it
   expect scores(tab) == "85, 103, 101" and my_lines(tab) == spilling_lines
   expect tab.texts(css("tr:has(.mark) td:first-child")) == ["1"]
 
-  wait(1s)
-  tab.click("Note 8")
-  tab.click("Practice from here")
+  steps.practice(tab, 8)
   expect not tab.is_visible("Scored") and not tab.is_visible("Total")
   steps.pin(tab, "Key", 9, 11)
   practiced = spilling_lines[..7] + ["8 | Key +1 | 7 | +1", "Total |  | 49.75 | +99"]
@@ -117,7 +115,7 @@ test "on a phone that's 320 wide, every column fits, and my sun is in view as I 
   tab.resize(320, 568)
   expect_table_fits(tab)
   for round in [1, 8, 5] {
-    wait(1s)
+    steps.wait_out_double_tap()
     tab.tap("Note {round}")
     expect tab.texts(css("[aria-current=true]")) == ["{round}"]
     sun = tab.bounding_box(css(".you .stage"))
@@ -126,7 +124,7 @@ test "on a phone that's 320 wide, every column fits, and my sun is in view as I 
     expect_table_fits(tab)
   }
 
-  wait(1s)
+  steps.wait_out_double_tap()
   tab.tap(css("td", text: "Total"))
   expect tab.texts(css("[aria-current=true]")) == ["5"]
 }

@@ -131,8 +131,7 @@ test "however a press closes a dialog, a second one does nothing, whatever is un
   tab = steps.open_saved(hare_game, losing_pieces)
   tab.set_reduced_motion(true)
   tab.resize(width, height)
-  tab.click("Note 1")
-  tab.click("Practice from here")
+  steps.practice(tab, 1)
   practice = tab.stored(:tab, "game")
   for (opener, closer) in closings {
     Log.line("{opener}, and then {closer}")
@@ -207,19 +206,19 @@ test "a slow double press on the last Pin chooses no note, but one can be chosen
   press_twice(tab, pointer, middle_of(tab, "Pin"), 700ms)
   expect scores(tab) == "105, 103, 101" and tab.count(css("[aria-current=true]")) == 0
   expect not tab.is_checked("Shadows only")
-  wait(1s)
+  steps.wait_out_first_second()
   tab.click("Note 2")
   expect scores(tab) == "−9, 27, 26"
 }
 
-type WayToPin = button | sun | enter
+type LastPin = button | sun | enter
 
 test "for a second after any last pin, a press there or anywhere in the results does nothing" {
   set_time_limit(5m)
   (width, height, pointer, way) = each(
-    (1366, 900, Pointer.mouse, WayToPin.sun),
-    (1366, 650, Pointer.mouse, WayToPin.enter),
-    (390, 844, Pointer.finger, WayToPin.button),
+    (1366, 900, Pointer.mouse, LastPin.sun),
+    (1366, 650, Pointer.mouse, LastPin.enter),
+    (390, 844, Pointer.finger, LastPin.button),
   )
 
   var dice = random.new(height)
@@ -244,7 +243,7 @@ test "for a second after any last pin, a press there or anywhere in the results 
     }
 
     expect tab.is_disabled("Play again")
-    wait(1s)
+    steps.wait_out_first_second()
   }
 }
 

@@ -1,4 +1,4 @@
-import test_tabs { BrowserTab, TestColor, css, role, wait }
+import test_tabs { BrowserTab, TestColor, css, role }
 import ./canvases { Canvas, read_marks, read_row }
 import ./cutouts { Piece }
 import ./draft { Puppeteer }
@@ -16,14 +16,14 @@ fn open_results(pieces: List<Piece>) -> BrowserTab {
   tab
 }
 
-fn chosen(tab: BrowserTab) -> List<Text> { tab.texts(css(".notebook [aria-current=true]")) }
+fn chosen_notes(tab: BrowserTab) -> List<Text> { tab.texts(css(".notebook [aria-current=true]")) }
 
 test "a chosen note rewinds to its pick, and shows my piece and the best, until the slider moves" {
   set_time_limit(2m)
   tab = open_results(winning_pieces)
-  expect chosen(tab).is_empty()
+  expect chosen_notes(tab).is_empty()
   tab.click("Note 6")
-  expect chosen(tab) == ["6"] and tab.value("Replay the eclipse") == "5"
+  expect chosen_notes(tab) == ["6"] and tab.value("Replay the eclipse") == "5"
   expect tab.count(role(:img, "A hare on the sun, with 5 cutouts pinned")) == 3
   expect scores(tab) == "82, 92, 82" and expected_scores(tab) == "79, 87.5, 81.5"
   expect tab.texts(css(".legend p")) == ["Mine: Comb", "Best: Comb"]
@@ -33,7 +33,7 @@ test "a chosen note rewinds to its pick, and shows my piece and the best, until 
 
   tab.press_in("Replay the eclipse", "left")
   tab.press("right")
-  expect chosen(tab).is_empty() and tab.is_visible("After round 5")
+  expect chosen_notes(tab).is_empty() and tab.is_visible("After round 5")
   expect read_marks(tab, "you", 17, 0, 7) == "........"
 }
 
@@ -42,7 +42,7 @@ test "keys choose a note, and a piece that was best is shown alone" {
   tab = open_results(winning_pieces)
   tab.press_in("Note 1", "tab")
   tab.press("enter")
-  expect chosen(tab) == ["2"] and tab.texts(css(".legend p")) == ["Mine was best"]
+  expect chosen_notes(tab) == ["2"] and tab.texts(css(".legend p")) == ["Mine was best"]
   expect [15, 16].map(row => read_marks(tab, "you", row, 9, 18)) == [".////////.", "...///../."]
 }
 
@@ -52,10 +52,9 @@ test "on a phone, a finger chooses each note with my whole sun in view, even aft
   for (width, height) in [(360, 640), (320, 480), (844, 390)] {
     tab.resize(width, height)
     for round in [1, 5, 8] {
-      // After a scroll, an instant tap in the same place would be ignored as a double press.
-      wait(1s)
+      steps.wait_out_double_tap()
       tab.tap("Note {round}")
-      expect chosen(tab) == ["{round}"]
+      expect chosen_notes(tab) == ["{round}"]
       sun = tab.bounding_box(css(".you .stage"))
       expect sun.y >= 0.0 and sun.y + sun.height <= F64(height) and sun.width >= 150.0
       expect not tab.overflows_horizontally(css("html"))
@@ -69,7 +68,7 @@ test "Shadows only and a note each clear the other, and the switch outlasts the 
   expect not tab.is_checked("Shadows only")
   tab.click("Note 6")
   tab.click("Shadows only")
-  expect chosen(tab).is_empty() and tab.is_visible("After round 5")
+  expect chosen_notes(tab).is_empty() and tab.is_visible("After round 5")
   expect read_marks(tab, "you", 17, 0, 7) == "........"
 
   // The first is a match, the second a spill, and the third a bare cell of the hare.

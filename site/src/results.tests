@@ -34,7 +34,7 @@ test "a careless game is lost, and a friend can be dealt the same one" {
   tab = open_game()
   play_to_lose(tab)
   expect tab.is_disabled("Play again")
-  wait(1s)
+  steps.wait_out_first_second()
   expect tab.has_text(css("h1"), "cast the finest hare.") and tab.count(css(".you.winner")) == 0
   tab.click("Challenge a friend to this deal")
   expect (tab.copied() else "").ends_with("/?deal=3&request=hare&rivals=novices")
@@ -54,7 +54,7 @@ test "the link for a friend names the game that was played, and starts it in the
   )
 
   tab = steps.finish(setup)
-  wait(1s)
+  steps.wait_out_first_second()
   tab.click("Challenge a friend to this deal")
   link = tab.copied() else ""
   expect link.starts_with("http") and link.ends_with(address)
@@ -98,13 +98,11 @@ test "all of Play again is in view when the results open, after a game or a prac
   steps.pin(tab, "Key", 10, 23)
   expect_play_again_in_view(tab, width, height)
 
-  wait(1s)
-  tab.click("Note 8")
-  tab.click("Practice from here")
+  steps.practice(tab, 8)
   steps.pin(tab, "Key", 9, 11)
   expect steps.scores(tab) == "99, 103, 101"
   expect_play_again_in_view(tab, width, height)
-  wait(1s)
+  steps.wait_out_first_second()
   tab.click("Back to my game")
   expect_play_again_in_view(tab, width, height)
 }
@@ -113,9 +111,7 @@ test "Play again is in view under a practice's long verdict, in the shortest pan
   set_time_limit(3m)
   (tab, last) = steps.open_last_round(teapot_tie)
   steps.pin_piece(tab, last)
-  wait(1s)
-  tab.click("Note 8")
-  tab.click("Practice from here")
+  steps.practice(tab, 8)
   steps.pin_piece(tab, last)
   expect tab.texts(css("h1")) == ["You and Moth share the applause."]
   for (width, height) in [(360, 640), (400, 640), (640, 640), (641, 640), (640, 360)] {
@@ -132,7 +128,7 @@ test "a double press on the last Pin leaves the verdict and the final shadows sh
   tab.click("Key")
   tab.double_click("Pin")
   expect tab.is_disabled("Play again")
-  wait(1s)
+  steps.wait_out_first_second()
   expect tab.is_enabled("Play again") and tab.is_visible("The final shadows")
   expect tab.texts(css("h1")) == ["Vesper cast the finest hare."]
   tab.click("Replay the eclipse")

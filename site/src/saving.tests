@@ -1,4 +1,4 @@
-import test_tabs { css, open_tab, role, wait }
+import test_tabs { css, open_tab, role }
 import ./samples { ship_win, teapot_tie }
 import ./steps { open_game, pin, play_to_lose, play_to_win, round }
 
@@ -137,8 +137,7 @@ test "a tab whose win was refused by full storage goes on sharing wins with the 
   expect tab.is_visible("Your changes couldn't be saved on this device.")
   tab.set_storage_full(false)
   _ = steps.finish(teapot_tie)
-  wait(1s)
-  tab.click("Play again")
+  steps.play_again(tab)
   expect tab.texts(css(".stars")) == ["☆☆☆", "★★☆", "★★★"]
   expect open_tab("/").texts(css(".stars")) == ["☆☆☆", "★★☆", "★★★"]
 }
@@ -159,8 +158,7 @@ test "by the next menu, every tab's wins are saved, whichever came first and wha
     tab.store(:local, "record", json.encode(theirs), is_heard: is_heard)
   }
 
-  wait(1s)
-  tab.click("Play again")
+  steps.play_again(tab)
   saved = json.decode<wins.Record>(tab.stored(:local, "record") else "")
   expect Request.all.map(request => saved.stars(request)) == [3, 2, 0]
 }

@@ -1,7 +1,7 @@
 import test_tabs { BrowserTab, css, open_tab, role, wait }
 import ./game
 import ./samples { hare_game, losing_pieces, ship_win, winning_pieces }
-import ./steps { note_lines, round, scores }
+import ./steps { note_lines, practice, round, scores }
 
 with test_tabs
 
@@ -14,12 +14,6 @@ fn finish_real_game(pieces: [Piece]) -> BrowserTab {
   tab
 }
 
-fn practice(tab: BrowserTab, from_round: Int) {
-  wait(1s)
-  tab.click("Note {from_round}")
-  tab.click("Practice from here")
-}
-
 fn is_practice(tab: BrowserTab) -> Bool {
   is_labeled = tab.texts(css(".practice strong")) == ["Practice"]
   expect is_labeled == tab.is_visible("Back to my game")
@@ -27,8 +21,7 @@ fn is_practice(tab: BrowserTab) -> Bool {
 }
 
 fn stars_after_play_again(tab: BrowserTab) -> List<Text> {
-  wait(1s)
-  tab.click("Play again")
+  steps.play_again(tab)
   tab.texts(css(".stars"))
 }
 

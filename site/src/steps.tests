@@ -1,6 +1,6 @@
 // Steps that the page tests share, and what they read of the page's text and its save.
 import json { Json }
-import test_tabs { BrowserTab, css, open_blank_tab, open_tab }
+import test_tabs { BrowserTab, css, open_blank_tab, open_tab, wait }
 import ./cutouts { Piece }
 import ./draft { Puppeteer }
 import ./game { Game, Setup }
@@ -31,6 +31,19 @@ pub fn tremble(tab: BrowserTab, x: Int, y: Int) {
 pub fn click_here(tab: BrowserTab) {
   tab.pointer_down()
   tab.pointer_up()
+}
+
+pub fn finger_down_on(tab: BrowserTab, x: Int, y: Int) {
+  tab.finger_down(sun(), pixels(tab, x), pixels(tab, y))
+}
+
+pub fn slide_finger_to(tab: BrowserTab, x: Int, y: Int) {
+  tab.finger_move(sun(), pixels(tab, x), pixels(tab, y))
+}
+
+pub fn tap_cell(tab: BrowserTab, x: Int, y: Int) {
+  finger_down_on(tab, x, y)
+  tab.finger_up()
 }
 
 pub fn pin(tab: BrowserTab, card: Str, x: Int, y: Int) {
@@ -84,6 +97,23 @@ pub fn finish(setup: Setup) -> BrowserTab {
   (tab, last) = open_last_round(setup)
   pin_piece(tab, last)
   tab
+}
+
+// Results that have just opened don't take every press.
+pub fn wait_out_first_second() { wait(1s) }
+
+// After a scroll, Stet takes an instant tap in the same place for the rest of a double press.
+pub fn wait_out_double_tap() { wait(1s) }
+
+pub fn practice(tab: BrowserTab, from_round: Int) {
+  wait_out_first_second()
+  tab.click("Note {from_round}")
+  tab.click("Practice from here")
+}
+
+pub fn play_again(tab: BrowserTab) {
+  wait_out_first_second()
+  tab.click("Play again")
 }
 
 pub fn round(tab: BrowserTab) -> Text { tab.texts(css("h1")).join("") }

@@ -60,8 +60,7 @@ test "on a small phone, a tap near the top of the sun aims there" {
   tab = steps.open_saved(samples.hare_game, [], has_touch_screen: true)
   tab.resize(width, height)
   tab.tap("Fan")
-  tab.finger_down(steps.sun(), steps.pixels(tab, x), steps.pixels(tab, y))
-  tab.finger_up()
+  steps.tap_cell(tab, x, y)
   expect not tab.is_visible(role(:dialog))
   tab.tap("Pin")
   expect steps.scores(tab) == scores
@@ -94,8 +93,7 @@ test "in any window, the buttons are full size and clear of the grid, whose cell
 
     // The step fails if anything else is in the way.
     for (x, y) in [(dice.below(25), 0), (0, dice.below(25)), (24, dice.below(25)), (12, 24)] {
-      tab.finger_down(steps.sun(), steps.pixels(tab, x), steps.pixels(tab, y))
-      tab.finger_up()
+      steps.tap_cell(tab, x, y)
     }
   }
 }
