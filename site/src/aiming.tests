@@ -16,15 +16,6 @@ test "a cutout can be dragged from its card to the sun" {
   expect plaque(tab, "you") == "You 2 16 matched − 14 spilled"
 }
 
-test "a click with an empty hand pins nothing, so a double click plays one round" {
-  tab = open_game()
-  aim(tab, 12, 12)
-  click_here(tab)
-  steps.pin(tab, "Fan", 11, 15)
-  click_here(tab)
-  expect round(tab) == "Round 2 of 8"
-}
-
 test "a press that ends off the sun, or began on something else, pins nothing" {
   tab = open_game()
   tab.click("Fan")

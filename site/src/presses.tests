@@ -1,3 +1,4 @@
+// Every test of a double press is here, whichever guard stops it.
 import random
 import test_tabs { BrowserTab, css, wait }
 import ./samples { hare_game, losing_pieces }
@@ -48,6 +49,31 @@ fn press_twice(tab: BrowserTab, pointer: Pointer, point: Point, gap: Duration) {
   press_at(tab, pointer, point)
   wait(gap)
   press_at(tab, pointer, point)
+}
+
+test "a click with an empty hand pins nothing, so a double click plays one round" {
+  tab = open_game()
+  aim(tab, 12, 12)
+  click_here(tab)
+  steps.pin(tab, "Fan", 11, 15)
+  click_here(tab)
+  expect round(tab) == "Round 2 of 8"
+}
+
+test "a double tap on a note doesn't press the Practice from here that appears over it" {
+  set_time_limit(2m)
+  tab = steps.open_saved(hare_game, losing_pieces)
+  tab.resize(390, 750)
+  panel = tab.bounding_box(css(".results"))
+  for _ in 0..2 {
+    tab.finger_down(css(".results"), panel.width - 80.0, panel.height - 25.0)
+    tab.finger_up()
+    wait(150ms)
+  }
+
+  expect not steps.is_practice(tab)
+  button = tab.bounding_box("Practice from here")
+  expect button.y < 725.0 < button.y + button.height
 }
 
 fn hold_fan(width: Int, height: Int) -> BrowserTab {
@@ -190,6 +216,21 @@ test "a click counts at once if a key closed the dialog, even where the dialog w
   tab.press("escape")
   press_at(tab, :mouse, on_sun)
   expect steps.pinned(tab) == [samples.piece_at(:fan, 20, 12)]
+}
+
+test "a double press on the last Pin leaves the verdict and the final shadows showing" {
+  set_time_limit(3m)
+  (width, height) = each((360, 640), (1366, 650))
+  tab = steps.open_saved(samples.hare_game, samples.spilling_pieces[..7])
+  tab.resize(width, height)
+  tab.click("Key")
+  tab.double_click("Pin")
+  expect tab.is_disabled("Play again")
+  steps.wait_out_first_second()
+  expect tab.is_enabled("Play again") and tab.is_visible("The final shadows")
+  expect tab.texts(css("h1")) == ["Vesper cast the finest hare."]
+  tab.click("Replay the eclipse")
+  expect tab.is_visible("After round 4")
 }
 
 fn hold_last_key(width: Int, height: Int, pointer: Pointer) -> BrowserTab {

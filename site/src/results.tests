@@ -119,18 +119,3 @@ test "Play again is in view under a practice's long verdict, in the shortest pan
     expect_play_again_in_view(tab, width, height)
   }
 }
-
-test "a double press on the last Pin leaves the verdict and the final shadows showing" {
-  set_time_limit(3m)
-  (width, height) = each((360, 640), (1366, 650))
-  tab = steps.open_saved(samples.hare_game, samples.spilling_pieces[..7])
-  tab.resize(width, height)
-  tab.click("Key")
-  tab.double_click("Pin")
-  expect tab.is_disabled("Play again")
-  steps.wait_out_first_second()
-  expect tab.is_enabled("Play again") and tab.is_visible("The final shadows")
-  expect tab.texts(css("h1")) == ["Vesper cast the finest hare."]
-  tab.click("Replay the eclipse")
-  expect tab.is_visible("After round 4")
-}

@@ -1,7 +1,7 @@
-import test_tabs { BrowserTab, css, open_tab, role, wait }
+import test_tabs { BrowserTab, css, open_tab, role }
 import ./game
 import ./samples { hare_game, losing_pieces, ship_win, winning_pieces }
-import ./steps { note_lines, practice, round, scores }
+import ./steps { is_practice, note_lines, practice, round, scores }
 
 with test_tabs
 
@@ -12,12 +12,6 @@ fn finish_real_game(pieces: [Piece]) -> BrowserTab {
   tab = steps.open_saved(hare_game, pieces[..7])
   steps.pin_piece(tab, pieces[7])
   tab
-}
-
-fn is_practice(tab: BrowserTab) -> Bool {
-  is_labeled = tab.texts(css(".practice strong")) == ["Practice"]
-  expect is_labeled == tab.is_visible("Back to my game")
-  is_labeled
 }
 
 fn stars_after_play_again(tab: BrowserTab) -> List<Text> {
@@ -141,20 +135,4 @@ test "on a phone, a finger begins a practice, which can be played without scroll
     box = tab.bounding_box(target)
     expect box.y >= 0.0 and box.y + box.height <= F64(height)
   }
-}
-
-test "a double tap on a note doesn't press the Practice from here that appears over it" {
-  set_time_limit(2m)
-  tab = steps.open_saved(hare_game, losing_pieces)
-  tab.resize(390, 750)
-  panel = tab.bounding_box(css(".results"))
-  for _ in 0..2 {
-    tab.finger_down(css(".results"), panel.width - 80.0, panel.height - 25.0)
-    tab.finger_up()
-    wait(150ms)
-  }
-
-  expect not is_practice(tab)
-  button = tab.bounding_box("Practice from here")
-  expect button.y < 725.0 < button.y + button.height
 }

@@ -118,6 +118,12 @@ pub fn play_again(tab: BrowserTab) {
 
 pub fn round(tab: BrowserTab) -> Text { tab.texts(css("h1")).join("") }
 
+pub fn is_practice(tab: BrowserTab) -> Bool {
+  is_labeled = tab.texts(css(".practice strong")) == ["Practice"]
+  expect is_labeled == tab.is_visible("Back to my game")
+  is_labeled
+}
+
 // A plaque's score, with the cells that make it up.
 pub fn plaque(tab: BrowserTab, who: Str) -> Text {
   tab.texts(css(".{who} .plaque :is(h2, .tally)")).join(" ")
