@@ -30,6 +30,18 @@ test "a press that ends off the sun, or began on something else, pins nothing" {
   expect round(tab) == "Round 1 of 8" and tab.is_enabled("Pin")
 }
 
+test "a click with Control held pins nothing" {
+  tab = open_game()
+  tab.click("Fan")
+  aim(tab, 11, 15)
+  tab.key_down("control")
+  click_here(tab)
+  tab.key_up("control")
+  expect steps.pinned(tab).is_empty()
+  click_here(tab)
+  expect steps.scores(tab) == "30, 27, 26"
+}
+
 test "a right click turns the cutout without pinning it" {
   tab = open_game()
   tab.click("Bottle")

@@ -1,7 +1,7 @@
 import test_tabs { css, open_tab, role, wait }
 import ./canvases { read_row }
 import ./samples
-import ./steps { open_game, plaque, round }
+import ./steps { open_game, plaque, round, scores }
 import ./game
 
 with test_tabs
@@ -18,6 +18,41 @@ test "a round can be played from the keyboard" {
   // The second pack has only eight cards.
   tab.press("9")
   expect tab.is_disabled("Pin")
+}
+
+test "the example in README.md goes as it says" {
+  tab = open_game()
+  tab.hover("Mute")
+  for key in "5 left down down down".words() { tab.press(key) }
+  expect tab.texts(css(".gain"))[0] == "+30 right now"
+  tab.press("enter")
+  expect round(tab) == "Round 2 of 8" and scores(tab) == "30, 27, 26"
+  expect steps.expected_scores(tab) == "23.25, 26, 25.5"
+}
+
+test "the arrows stop a cutout at the grid's corner" {
+  set_time_limit(2m)
+  tab = open_game()
+  tab.hover("Mute")
+  for (key, times) in [("5", 1), ("left", 15), ("up", 15), ("right", 1), ("down", 12)] {
+    for _ in 0..times { tab.press(key) }
+  }
+
+  tab.press("enter")
+  expect steps.pinned(tab) == [samples.piece_at(:fan, 1, 12)] and scores(tab) == "−22, 27, 26"
+}
+
+test "Enter presses the button that has the focus, until an arrow gives that back to the sun" {
+  tab = open_game()
+  tab.hover("Mute")
+  tab.press("5")
+  tab.click("Turn")
+  tab.press("enter")
+  expect steps.pinned(tab).is_empty()
+  tab.press("left")
+  tab.press("enter")
+  expect steps.pinned(tab) == [samples.piece_at(:fan, 11, 12, turns: 2)]
+  expect scores(tab) == "20, 27, 26"
 }
 
 test "R turns, F flips, and Escape puts the cutout back" {

@@ -297,3 +297,51 @@ test "the keys and the toolbar work at once after the last pin" {
   tab.click("Mute")
   expect tab.is_visible("Unmute") and tab.is_disabled("Play again")
 }
+
+test "after a reload, Play again and the slider wait for a second, but the notes don't" {
+  set_time_limit(2m)
+  tab = steps.open_saved(hare_game, losing_pieces)
+  slider = middle_of(tab, "Replay the eclipse")
+  wait(900ms)
+  press_at(tab, :mouse, slider)
+  expect tab.is_disabled("Play again") and scores(tab) == "94, 103, 101"
+  wait(100ms)
+  press_at(tab, :mouse, slider)
+  expect tab.is_enabled("Play again") and scores(tab) == "66, 80, 73"
+
+  tab.reload()
+  tab.click("Note 2")
+  expect tab.texts(css("[aria-current=true]")) == ["2"] and scores(tab) == "−9, 27, 26"
+  expect tab.is_disabled("Play again")
+}
+
+fn finish_practice() -> BrowserTab {
+  tab = steps.open_saved(hare_game, losing_pieces)
+  steps.practice(tab, 8)
+  steps.pin(tab, "Key", 8, 18)
+  tab
+}
+
+test "after Back to my game, Play again waits for a second, but the notes don't" {
+  set_time_limit(2m)
+  tab = finish_practice()
+  wait(2s)
+  tab.click("Back to my game")
+  expect scores(tab) == "94, 103, 101"
+  tab.click("Note 2")
+  expect scores(tab) == "−9, 27, 26" and tab.is_disabled("Play again")
+  steps.wait_out_first_second()
+  expect tab.is_enabled("Play again")
+}
+
+test "the second after a practice's last pin runs on, if a key goes back to my game" {
+  set_time_limit(2m)
+  tab = finish_practice()
+  wait(500ms)
+  tab.press_in("Back to my game", "enter")
+  tab.click("Note 2")
+  expect scores(tab) == "94, 103, 101"
+  wait(600ms)
+  tab.click("Note 2")
+  expect scores(tab) == "−9, 27, 26" and tab.is_disabled("Play again")
+}

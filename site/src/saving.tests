@@ -1,5 +1,5 @@
 import test_tabs { css, open_tab, role }
-import ./samples { ship_win, teapot_tie }
+import ./samples { hare_game, losing_pieces, ship_win, teapot_tie }
 import ./steps { open_game, pin, play_to_lose, play_to_win, round }
 
 with test_tabs
@@ -27,6 +27,17 @@ test "a save in today's format goes on being read" {
   tab.store(:tab, "game", `{"setup":` + setup + `,"pieces":[` + fan + "]}")
   tab.reload()
   expect steps.plaque(tab, "you") == "You 2 16 matched − 14 spilled"
+}
+
+test "a game is written in today's format, and so is the setup of one that was left" {
+  tab = open_game()
+  setup = `{"deal":3,"request":"hare","skill":"novices"}`
+  fan = `{"cutout":"fan","pose":{"turns":0,"is_flipped":false},"pin":{"x":18,"y":15}}`
+  pin(tab, "Fan", 18, 15)
+  expect tab.stored(:tab, "game") == `{"setup":` + setup + `,"pieces":[` + fan + "]}"
+  tab.click("Leave the game")
+  tab.click("Leave")
+  expect tab.stored(:tab, "game") == `{"pieces":[],"last_setup":` + setup + "}"
 }
 
 test "a game outlasts a reload before its first pick" {
@@ -82,6 +93,26 @@ test "a save whose pick was never on offer is dropped" {
   tab.store(:tab, "game", (tab.stored(:tab, "game") else "").replace("fan", "egg"))
   tab.reload()
   expect tab.is_visible("Begin the eclipse")
+}
+
+test "a save with an unknown cutout is dropped, and the next game begins with no question" {
+  tab = steps.open_saved(hare_game, losing_pieces[..3])
+  tab.store(:tab, "game", (tab.stored(:tab, "game") else "").replace("boot", "dragon"))
+  tab.reload()
+  tab.click("Begin the eclipse")
+  expect not tab.is_visible(role(:dialog)) and round(tab) == "Round 1 of 8"
+}
+
+test "a win is saved over a record that can't be read" {
+  set_time_limit(2m)
+  tab = steps.open_saved(hare_game, losing_pieces[..7])
+  tab.store(:local, "record", `{"wins":7}`)
+  tab.reload()
+  pin(tab, "Key", 8, 18)
+  steps.play_again(tab)
+  expect tab.texts(css(".stars")) == ["★☆☆", "☆☆☆", "☆☆☆"]
+  tab.reload()
+  expect tab.texts(css(".stars")) == ["★☆☆", "☆☆☆", "☆☆☆"]
 }
 
 test "two tabs keep their own games, and share the star that one of them wins" {
@@ -165,11 +196,27 @@ test "by the next menu, every tab's wins are saved, whichever came first and wha
 
 test "a saved practice that can't be read is dropped, and the real game opens without it" {
   set_time_limit(2m)
-  tab = steps.open_saved(samples.hare_game, samples.losing_pieces)
+  tab = steps.open_saved(hare_game, losing_pieces)
   real_game = (tab.stored(:tab, "game") else "").strip_suffix("}") else ""
   damaged = each(`[{"cutout":"dragon"}]`, "7")
   tab.store(:tab, "game", real_game + `,"practice_pieces":` + damaged + "}")
   tab.reload()
   expect not tab.is_visible("Begin the eclipse") and not tab.is_visible("Back to my game")
   expect steps.scores(tab) == "94, 103, 101" and tab.is_visible("Play again")
+}
+
+test "a save that's cut off in its practice opens, and a new practice is saved over it" {
+  set_time_limit(3m)
+  tab = steps.open_saved(hare_game, losing_pieces)
+  real_game = (tab.stored(:tab, "game") else "").strip_suffix("}") else ""
+  tab.store(:tab, "game", real_game + `,"practice_pieces":[{"cut`)
+  tab.reload()
+  expect not steps.is_practice(tab) and steps.scores(tab) == "94, 103, 101"
+  steps.practice(tab, 8)
+  tab.reload()
+  expect steps.is_practice(tab) and round(tab) == "Round 8 of 8"
+  expect steps.scores(tab) == "107, 108, 106"
+  pin(tab, "Key", 8, 18)
+  expect steps.scores(tab) == "111, 103, 101"
+  expect tab.texts(css(".results li")).has("94 scored in your real game")
 }

@@ -41,6 +41,21 @@ test "leaving asks first, and the next game starts with an empty hand" {
   expect round(tab) == "Round 1 of 8" and tab.is_disabled("Pin")
 }
 
+test "a hint for a mouse or a finger shows just while a cutout is held" {
+  set_time_limit(2m)
+  (has_touch_screen, hint) = each(
+    (false, "Click the sun to pin it. R or a right click turns, and F flips."),
+    (true, "Slide on the sun, then press Pin."),
+  )
+
+  tab = steps.open_saved(samples.hare_game, [], has_touch_screen: has_touch_screen)
+  expect tab.count(css(".hint span")) == 0
+  if has_touch_screen { tab.tap("Fan") } else { tab.click("Fan") }
+  expect tab.texts(css(".hint span")) == [hint]
+  if has_touch_screen { tab.tap("Pin") } else { tab.click("Pin") }
+  expect round(tab) == "Round 2 of 8" and tab.count(css(".hint span")) == 0
+}
+
 test "muting is remembered" {
   tab = open_game()
   tab.click("Mute")

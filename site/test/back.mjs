@@ -25,6 +25,15 @@ async function goToKeptPage(tab, distance) {
   if (!(await tab.go(distance))) throw new NotKept();
 }
 
+// This runs in the page, and the storage is full for that page alone.
+function fillStorage() {
+  const { setItem } = Storage.prototype;
+  window.freeStorage = () => void (Storage.prototype.setItem = setItem);
+  Storage.prototype.setItem = () => {
+    throw new DOMException("", "QuotaExceededError");
+  };
+}
+
 const tests = {
   async "Back shows the newer game, and leaving it asks first"(tab) {
     await playHare(tab, 8);
@@ -102,11 +111,7 @@ const tests = {
 
   async "Back keeps a pin that storage refused, until a later page saves a game"(tab) {
     await playHare(tab, 3);
-    await tab.ask(() => {
-      Storage.prototype.setItem = () => {
-        throw new DOMException("", "QuotaExceededError");
-      };
-    });
+    await tab.ask(fillStorage);
     await tab.pin(...harePins[3]);
     const unsaved = await tab.standing();
     assert.match(unsaved, /^Round 5/);
@@ -120,6 +125,23 @@ const tests = {
     await tab.pin("Fan", 15, 10);
     await goToKeptPage(tab, -1);
     assert.equal(await tab.standing(), "Round 2 of 8: 30, 27, 27");
+  },
+
+  async "a win that storage refused is saved as Back takes in a later page's game"(tab) {
+    const savedWins = () => tab.ask(() => localStorage.getItem("record"));
+    await playHare(tab, 7);
+    await tab.ask(fillStorage);
+    await tab.pin("Key", 8, 18);
+    await tab.ask(() => window.freeStorage());
+    await tab.visit(teapotLink);
+    await goToKeptPage(tab, -1);
+    assert.equal(await savedWins(), null);
+
+    await tab.go(1);
+    await tab.click("Begin the eclipse");
+    await tab.click("Leave");
+    await goToKeptPage(tab, -1);
+    assert.equal(await savedWins(), '{"wins":[{"request":"hare","skill":"novices"}]}');
   },
 };
 
