@@ -5,12 +5,12 @@ import page
 import ./grid { Cell }
 import ./session
 
-// A point on the grid, measured in cells.
-data Spot { x: F64, y: F64 }
+// This is measured in cells.
+data GridPoint { x: F64, y: F64 }
 
 data Slide {
   finger: Int,
-  from: Spot,
+  from: GridPoint,
   pin: Cell,
   shift: (Int, Int) = (0, 0),
   has_moved: Bool = false,
@@ -57,17 +57,17 @@ fn acts_as_finger(event: PointerEvent, is_touch_screen: Bool) -> Bool {
 }
 
 // Measures from where the sun is now, if it's showing, whichever element heard the event.
-fn spot_of(event: PointerEvent) -> Spot? {
+fn grid_point(event: PointerEvent) -> GridPoint? {
   sun = try page.rect("#sun")
-  Spot {
+  GridPoint {
     x: (event.client_x - sun.x) / sun.width * F64(grid.side),
     y: (event.client_y - sun.y) / sun.height * F64(grid.side),
   }
 }
 
 fn cell_under(event: PointerEvent) -> Cell? {
-  spot = try spot_of(event)
-  grid.cell_at(spot.x.floor().to_int_clamped(), spot.y.floor().to_int_clamped())
+  point = try grid_point(event)
+  grid.cell_at(point.x.floor().to_int_clamped(), point.y.floor().to_int_clamped())
 }
 
 pub fn cell_under_mouse() -> Cell? { cell_under(try @mouse) }
@@ -110,16 +110,16 @@ pub view AimingPad() {
     piece = session.held else return
     if not is_finger(event) {
       @is_pressed = event.button == 0 and not event.ctrl
-    } else if @slide is none and spot_of(event) is some(from) {
+    } else if @slide is none and grid_point(event) is some(from) {
       @slide = Slide { finger: event.id, from, pin: piece.pin }
     }
   }
 
   fn slide_to(event: PointerEvent) {
     if edit @slide is some(slide) and slide.finger == event.id {
-      spot = spot_of(event) else return
-      across = (spot.x - slide.from.x).round().to_int_clamped()
-      down = (spot.y - slide.from.y).round().to_int_clamped()
+      point = grid_point(event) else return
+      across = (point.x - slide.from.x).round().to_int_clamped()
+      down = (point.y - slide.from.y).round().to_int_clamped()
       if slide.shift == (across, down) { return }
       slide.shift = (across, down)
       slide.has_moved = true

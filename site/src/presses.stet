@@ -1,23 +1,26 @@
 // A press that closes a dialog or ends a game uncovers something else, which the rest of a double
 // press mustn't reach. Stet's own guard lasts only half a second, and doesn't cover the sun.
+//
+// An element can also have every press in it dropped, while its `data-drops-presses` is true.
+// The results do that when first_second.stet says so.
 import browser
 
 // How far apart, in CSS pixels, a trembling hand's two presses may be.
 const tremble = 24.0
 
-// A point in the window.
-data Spot { x: F64, y: F64 }
+// This is measured in CSS pixels.
+data WindowPoint { x: F64, y: F64 }
 
 // Where a pointer was last let go, unless a key has been pressed since.
-var last_release: Spot? = none
+var last_release: WindowPoint? = none
 
-// Where a press does nothing for now.
-var spent: Spot? = none
+// Where a press does nothing for now, since one there has just had its effect.
+var spent: WindowPoint? = none
 
 // The pointer of the latest press, if that's being ignored. It's ignored to its end, however late.
 var ignored_pointer: Int? = none
 
-action spend(spot: Spot) {
+action spend(spot: WindowPoint) {
   restart if running
 
   @spent = spot
@@ -25,17 +28,13 @@ action spend(spot: Spot) {
   @spent = none
 }
 
-// Call this at a game's last pin.
-pub action shield_results() {
-  restart if running
-
-  // On a slow phone, drawing the results could use up the whole second.
-  await next_draw()
+pub fn spend_last_release() {
   if @last_release is some(spot) { spend(spot) }
-  await sleep(1s)
 }
 
-fn spot_of(event: MouseEvent) -> Spot { Spot { x: event.client_x, y: event.client_y } }
+fn window_point(event: MouseEvent) -> WindowPoint {
+  WindowPoint { x: event.client_x, y: event.client_y }
+}
 
 fn is_in(event: Event, selector: Str) -> Bool {
   event.target_element?.closest(selector) is not none
@@ -44,7 +43,7 @@ fn is_in(event: Event, selector: Str) -> Bool {
 // A dialog that's open was there to be seen, so a press on it, or beside it, is always meant.
 fn is_stray(event: MouseEvent) -> Bool {
   if is_in(event, "dialog") { return false }
-  if shield_results.running and is_in(event, ".results") { return true }
+  if is_in(event, "[data-drops-presses=true]") { return true }
   @spent is some(spot) and (event.client_x - spot.x).hypot(event.client_y - spot.y) <= tremble
 }
 
@@ -60,10 +59,10 @@ fn begin_press(event: browser.PointerEvent) {
 
 fn end_press(event: browser.PointerEvent) {
   if @ignored_pointer == event.pointer_id { return drop(event) }
-  @last_release = spot_of(event)
+  @last_release = window_point(event)
 
   // If this leaves the dialog open, that still covers the spot.
-  if is_in(event, "dialog") { spend(spot_of(event)) }
+  if is_in(event, "dialog") { spend(window_point(event)) }
 }
 
 // A key can also click a button or ask for a menu, but it has no count of clicks and no button.

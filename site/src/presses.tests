@@ -1,4 +1,5 @@
-// Every test of a double press is here, whichever guard stops it.
+// Every test of a double press is here, whichever guard stops it. So are those of the results'
+// first second.
 import random
 import test_tabs { BrowserTab, css, wait }
 import ./samples { hare_game, losing_pieces }

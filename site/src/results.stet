@@ -1,6 +1,7 @@
 // The panel that gives the verdict, and replays the eclipse.
 import icons { Icon }
 import ./eclipse { Step, rounds }
+import ./first_second
 import ./game { Game }
 import ./links
 import ./notebook { Notebook }
@@ -13,23 +14,16 @@ import ./words
 pub view Results(finished: Game, real_score: Int?, edit replay: Replay, on.practice: Step) {
   live yours = finished.tally(:you, rounds)
   live swallowed = finished.swallowed(:you)
-  var is_settled = false
+  live guards = first_second.guards()
   var uncopied_link: Text? = none
 
-  // Play again or the slider may appear where Pin was, and a double press mustn't dismiss the
-  // verdict.
-  task settle {
-    await sleep(1s)
-    @is_settled = true
-  }
-
-  <section class="panel results" aria-label="Results">
+  <section class="panel results" aria-label="Results" data-drops-presses={@guards.is_shielded}>
     if real_score is not none { <PracticeBar/> }
     <div>
       <p class="eyebrow">"Deal {finished.setup.deal}, against {finished.setup.skill.name}"</p>
       <h1 tabindex="-1" autofocus>{words.verdict(finished.leaders(), finished.setup.request)}</h1>
     </div>
-    <button class="primary" disabled={not @is_settled} on.click={session.leave()}>
+    <button class="primary" disabled={@guards.is_settling} on.click={session.leave()}>
       "Play again"
     </button>
     <ul>
@@ -43,7 +37,7 @@ pub view Results(finished: Game, real_score: Int?, edit replay: Replay, on.pract
       <li><b>"{@swallowed.matched}"</b>" "<span>"of your matches went under the moon"</span></li>
       <li><b>"{@swallowed.spilled}"</b>" "<span>"of your spills went with them"</span></li>
     </ul>
-    <label class="replay" class.is-settling={not @is_settled}>
+    <label class="replay" class.is-settling={@guards.is_settling}>
       "Replay the eclipse"
       <input
         type="range"

@@ -3,10 +3,10 @@ import router
 import widgets/dialog
 import ./cutouts { Cutout, Piece }
 import ./eclipse { Step }
+import ./first_second
 import ./game { Setup }
 import ./grid { Cell }
 import ./links
-import ./presses
 import ./requests { Request }
 import ./rivals { Skill }
 import ./saving
@@ -153,6 +153,6 @@ pub fn pin() {
   if earned is some(win) { saving.add_win(win) }
   saving.save(playing)
   sound.mark_round(playing.shown())
-  if playing.shown().draft.is_over() { presses.shield_results() }
+  if playing.shown().draft.is_over() { first_second.shield() }
   @current = playing
 }
