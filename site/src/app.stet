@@ -12,6 +12,7 @@ import ./play { Play }
 import ./presses
 import ./replay { Replay }
 import ./results { Results }
+import ./saved_wins
 import ./saving
 import ./session
 import ./sitting { Sitting }
@@ -34,7 +35,7 @@ claim before Sitting.end_practice() {
 
 // A win is recorded only if the round that was just played earned it, which a practice's never
 // does.
-claim before saving.add_win(win) { Sitting.play returned some(win) }
+claim before saved_wins.add(win) { Sitting.play returned some(win) }
 
 with Copier = BrowserCopier {}
 with Gong = BrowserGong {}

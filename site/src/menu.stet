@@ -4,6 +4,7 @@ import ./game { Setup }
 import ./links
 import ./requests { Request }
 import ./rivals { Skill }
+import ./saved_wins
 import ./saving
 import ./session
 import ./theater { Theater }
@@ -69,7 +70,7 @@ view RequestChoice(edit request: Request) {
 }
 
 view Stars(choice: Request) {
-  live count = saving.stars(choice)
+  live count = saved_wins.stars(choice)
   live meaning = if Skill.all.get(@count - 1) is some(beaten) {
     "Your {choice.name} has won against {beaten.name}"
   } else {

@@ -1,14 +1,14 @@
-// What outlasts a reload: this tab's game and practice or else its last setup, and every tab's
-// wins.
+// What this tab keeps through a reload: its game and practice, or else its last setup.
 import json { Json }
 import storage
 import ./cutouts { Piece }
 import ./game { Setup }
-import ./requests { Request }
 import ./sitting { Sitting }
-import ./wins
 
 // Only your own moves are saved. They're played again through the rules, so no save can break one.
+//
+// The fields are written in this order, and `read_before_practice` relies on it: `setup` has to
+// come before `pieces`, which has to be the first list.
 pub data SavedGame {
   setup: Setup? = none,
   pieces: List<Piece> = [],
@@ -29,21 +29,30 @@ pub fn read_save(text: Str) -> SavedGame? {
   SavedGame { setup: real.setup, pieces: real.pieces }
 }
 
-// The save may not even be JSON any more, but the real game's pieces are the first list in it.
+// The save may not even be JSON any more, but the real game's pieces are the first list in it, and
+// no piece holds a list. So the real game ends at the first `],`.
 fn read_before_practice(text: Str) -> RealGame? {
   (start, _) = text.cut_text("],")
   if start == text { none } else { json.try_decode<RealGame>(start + "]}") }
 }
 
-live saved_game = storage.slot("game", SavedGame {}, from_text: read_save, area: :tab)
-live record = storage.slot("record", wins.Record {})
+const storage_key = "game"
 
-// These are never written, so they have just what's in storage.
-live stored_game = storage.slot("game", SavedGame {}, from_text: read_save, area: :tab)
-live stored_record = storage.slot("record", wins.Record {})
+// This page's save. If storage refuses a write, the slot keeps it, and no longer follows storage.
+live slot = storage.slot(storage_key, SavedGame {}, from_text: read_save, area: :tab)
 
-// What was left in storage when this page's game was refused.
-var left_in_storage: SavedGame? = none
+// What storage had when it refused this page's latest write, or none if it took that.
+var stored_at_refusal: SavedGame? = none
+
+fn read_storage() -> SavedGame {
+  text = Storage.get(:tab, storage_key) else return SavedGame {}
+  read_save(text) else SavedGame {}
+}
+
+fn write(saved: SavedGame) {
+  @slot.set(saved)
+  @stored_at_refusal = if @slot.has_failed { read_storage() } else { none }
+}
 
 pub fn save(current: Sitting) {
   write(SavedGame {
@@ -53,43 +62,25 @@ pub fn save(current: Sitting) {
   })
 }
 
-fn write(saved: SavedGame) {
-  @saved_game.set(saved)
-  @left_in_storage = if @saved_game.has_failed { read_stored_game() } else { none }
-  retry_wins()
-}
-
-fn read_stored_game() -> SavedGame {
-  @stored_game.read_again()
-  @stored_game.value
-}
-
-// Takes in what the tab's other pages have saved. A game that storage refused is only in this page,
-// so it's kept unless one of them has saved since.
-pub fn catch_up() {
-  @saved_game.read_again()
-  if @left_in_storage is some(left) and read_stored_game() != left { write(read_stored_game()) }
-}
-
-pub fn add_win(win: wins.Win) { @record.change(it => it.add(win)) }
-
 // Its setup is kept for the menu.
 pub fn forget_game(setup: Setup) { write(SavedGame { last_setup: setup }) }
 
-// A slot whose save was refused keeps its own value, and won't merge it with another tab's.
-fn retry_wins() {
-  if not @record.has_failed { return }
-  @stored_record.read_again()
-  var merged = copy @stored_record.value
-  merged.merge(@record.value)
-  @record.set(merged)
+// Takes in what the tab's other pages have saved. A game that storage refused is only in this page,
+// so it's kept unless one of them has saved since. Returns whether such a game was replaced.
+pub fn catch_up() -> Bool {
+  @slot.read_again()
+  stored_then = @stored_at_refusal else return false
+  stored_now = read_storage()
+  if stored_now == stored_then { return false }
+
+  // Only a write makes the slot let go of what was refused.
+  write(stored_now)
+  true
 }
 
 pub fn resume() -> Sitting? {
-  saved = @saved_game.value
+  saved = @slot.value
   sitting.restore(try saved.setup, saved.pieces, saved.practice_pieces)
 }
 
-pub fn last_setup() -> Setup? { @saved_game.value.last_setup }
-
-pub fn stars(request: Request) -> Int { @record.value.stars(request) }
+pub fn last_setup() -> Setup? { @slot.value.last_setup }

@@ -9,6 +9,7 @@ import ./grid { Cell }
 import ./links
 import ./requests { Request }
 import ./rivals { Skill }
+import ./saved_wins
 import ./saving
 import ./sitting { Sitting }
 import ./sound
@@ -37,7 +38,7 @@ pub fn reopen() {
   begin.stop()
   leave.stop()
   back_to_real_game.stop()
-  saving.catch_up()
+  if saving.catch_up() { saved_wins.retry() }
   @current = opening()
   @held = none
 }
@@ -85,6 +86,7 @@ pub fn start(setup: Setup) { switch_to(Sitting(setup)) }
 
 fn switch_to(take next: Sitting) {
   saving.save(next)
+  saved_wins.retry()
   @current = next
   @held = none
 }
@@ -95,6 +97,7 @@ pub action leave() {
   setup = @current?.real.setup else return
   if not await may_leave() { return }
   saving.forget_game(setup)
+  saved_wins.retry()
   @current = none
   @held = none
 }
@@ -150,8 +153,9 @@ pub fn pin() {
   piece = @held.take() else return
   var playing = @current else return
   earned = playing.play(piece) catch _ { panic("the held cutout isn't on offer") }
-  if earned is some(win) { saving.add_win(win) }
+  if earned is some(win) { saved_wins.add(win) }
   saving.save(playing)
+  saved_wins.retry()
   sound.mark_round(playing.shown())
   if playing.shown().draft.is_over() { first_second.shield() }
   @current = playing
