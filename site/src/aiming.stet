@@ -3,6 +3,7 @@
 import browser
 import page
 import ./grid { Cell }
+import ./hand
 import ./session
 
 // This is measured in cells.
@@ -21,10 +22,7 @@ var is_pressed = false
 // The mouse's latest event, while it's on the sun. This isn't a cell, since a scroll or a resize
 // can move the sun under it.
 var mouse: PointerEvent? = none
-
-// A mouse that's on its way to Pin carries the cutout to the edge, where it may not be wanted.
-pub live allows_pin_button =
-  session.held is not none and not (session.was_carried and @mouse is none)
+pub live is_mouse_on_sun = @mouse is not none
 
 // A press on a card counts too, which lets a cutout be dragged straight from the pack.
 pub fn press() { @is_pressed = true }
@@ -76,7 +74,7 @@ pub fn cell_under_mouse() -> Cell? { cell_under(try @mouse) }
 fn follow_mouse(event: PointerEvent) {
   if is_finger(event) { return }
   cell = cell_under(event) else return lose_mouse(event)
-  if cell_under_mouse() != cell { session.aim(cell, is_by_mouse: true) }
+  if cell_under_mouse() != cell { hand.aim(cell, is_by_mouse: true) }
   @mouse = event
 }
 
@@ -107,7 +105,7 @@ pub view AimingPad() {
 
   fn begin(event: PointerEvent) {
     if not is_finger(event) { @mouse = event }
-    piece = session.held else return
+    piece = hand.held else return
     if not is_finger(event) {
       @is_pressed = event.button == 0 and not event.ctrl
     } else if @slide is none and grid_point(event) is some(from) {
@@ -123,7 +121,7 @@ pub view AimingPad() {
       if slide.shift == (across, down) { return }
       slide.shift = (across, down)
       slide.has_moved = true
-      session.aim(grid.nearest_cell(slide.pin.x + across, slide.pin.y + down))
+      hand.aim(grid.nearest_cell(slide.pin.x + across, slide.pin.y + down))
     }
   }
 
@@ -136,7 +134,7 @@ pub view AimingPad() {
     cell = cell_under(event)
     if is_finger(event) {
       ended = end_slide(event) else return
-      if not ended.has_moved and cell is some(tapped) { session.aim(tapped) }
+      if not ended.has_moved and cell is some(tapped) { hand.aim(tapped) }
     } else if @is_pressed and cell is not none {
       session.pin()
     }
@@ -148,13 +146,13 @@ pub view AimingPad() {
     aria-label="Your sun. The arrow keys move a cutout, and Enter pins it."
     tabindex="0"
     on.keydown.enter={if not event.repeat { session.pin() }}
-    class.is-holding={session.held is not none}
+    class.is-holding={hand.held is not none}
     on.pointerdown={begin(event)}
     on.pointerenter={enter(event)}
     on.pointermove={if is_finger(event) { slide_to(event) } else { follow_mouse(event) }}
     on.pointerleave={watch_mouse(event)}
     on.pointerup={finish(event)}
     on.pointercancel={_ = end_slide(event)}
-    on.contextmenu.prevent={if @slide is none { session.turn() }}
+    on.contextmenu.prevent={if @slide is none { hand.turn() }}
   ></div>
 }

@@ -5,6 +5,7 @@ import widgets/toasts
 import widgets/tooltips
 import ./aiming { AimingPad }
 import ./eclipse { Step, rounds }
+import ./hand
 import ./keys
 import ./links { BrowserCopier, Copier }
 import ./menu { Menu }
@@ -94,6 +95,7 @@ view Performance(current: Sitting) {
     <Theater
       shown={@playing}
       step={min(@playing.draft.step, @replay.step())}
+      held={hand.held}
       note={@replay.note()}
       is_shadows_only={@replay.is_shadows_only()}
       is_curtain_call={@playing.draft.is_over()}

@@ -3,6 +3,7 @@ import widgets/shortcuts { Command }
 import ./aiming
 import ./cutouts { Cutout }
 import ./grid
+import ./hand
 import ./session
 
 pub type Action = hold(Cutout) | nudge(across: Int, down: Int) | turn | flip | put_back
@@ -20,7 +21,7 @@ pub const handling: List<Command<Action>> = [
 var listener = shortcuts.Listener()
 
 fn commands() -> List<Command<Action>> {
-  var found: List<Command<Action>> = if session.held is none { [] } else { handling }
+  var found: List<Command<Action>> = if hand.held is none { [] } else { handling }
   for place, cutout in session.on_offer {
     found.push(Command { id: :hold(cutout), label: cutout.title, keys: "{place + 1}" })
   }
@@ -31,11 +32,11 @@ fn commands() -> List<Command<Action>> {
 pub fn press(event: KeyEvent) {
   wanted = @listener.press(event, commands()) else return
   match wanted {
-    :hold(cutout) => session.hold(cutout, first_place: aiming.cell_under_mouse() else grid.center)
-    :nudge(across, down) => session.nudge(across, down)
-    :turn => session.turn()
-    :flip => session.flip()
-    :put_back => session.put_back()
+    :hold(cutout) => hand.hold(cutout, first_place: aiming.cell_under_mouse() else grid.center)
+    :nudge(across, down) => hand.nudge(across, down)
+    :turn => hand.turn()
+    :flip => hand.flip()
+    :put_back => hand.empty()
   }
 
   aiming.focus()

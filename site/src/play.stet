@@ -4,6 +4,7 @@ import ./aiming
 import ./cutouts { Cutout, Piece, Pose }
 import ./eclipse { rounds }
 import ./game { Game }
+import ./hand
 import ./practice_bar { PracticeBar }
 import ./session
 import ./thumbnail { Thumbnail }
@@ -30,7 +31,7 @@ pub view Play(playing: Game, is_practice: Bool) {
 }
 
 view Card(cutout: Cutout, number: Int) {
-  live pose = if session.held is some(piece) and piece.cutout == cutout {
+  live pose = if hand.held is some(piece) and piece.cutout == cutout {
     some(piece.pose)
   } else {
     none
@@ -38,7 +39,7 @@ view Card(cutout: Cutout, number: Int) {
 
   fn begin_drag(event: PointerEvent) {
     if aiming.is_finger(event) or event.button != 0 { return }
-    session.hold(cutout)
+    hand.hold(cutout)
     aiming.press()
   }
 
@@ -47,7 +48,7 @@ view Card(cutout: Cutout, number: Int) {
     aria-pressed={@pose is not none}
     on.pointerdown={begin_drag(event)}
     on.click={
-      session.hold(cutout)
+      hand.hold(cutout)
       aiming.focus()
     }
   >
@@ -63,7 +64,7 @@ view Prospect(playing: Game) {
   live at_end = playing.outlook(:you)
 
   <div class="prospect" role="status">
-    if session.held is some(piece) {
+    if hand.held is some(piece) {
       <Gain total={@now.gain(piece)} endings={1} label="right now"/>
       <Gain total={@at_end.gain(piece)} endings={@at_end.endings.size} label="expected at the end"/>
     } else {
@@ -80,21 +81,22 @@ view Gain(total: Int, endings: Int, label: Str) {
 }
 
 view Tools() {
-  live is_empty_handed = session.held is none
+  live is_empty_handed = hand.held is none
+  live can_pin = hand.allows_pin_button(aiming.is_mouse_on_sun)
 
   <div class="tools">
-    <button disabled={@is_empty_handed} on.click={session.turn()}>
+    <button disabled={@is_empty_handed} on.click={hand.turn()}>
       <Icon name={icons.rotate_cw}/>"Turn"
     </button>
-    <button disabled={@is_empty_handed} on.click={session.flip()}>
+    <button disabled={@is_empty_handed} on.click={hand.flip()}>
       // This icon is named for its mirror's line.
       <Icon name={icons.flip_vertical_2}/>"Flip"
     </button>
     // Even a refused press takes the focus from the sun, which needs it back for Enter.
     <button
       class="primary"
-      disabled={not aiming.allows_pin_button}
-      on.pointerup={if not aiming.allows_pin_button { aiming.focus() }}
+      disabled={not @can_pin}
+      on.pointerup={if not @can_pin { aiming.focus() }}
       on.click={session.pin()}
     >
       <Icon name={icons.pin}/>"Pin"

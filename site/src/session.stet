@@ -1,11 +1,11 @@
-// The game that's being played, and the cutout that's in your hand.
+// The game that's being played: beginning it, pinning in it, leaving it and reopening it.
 import router
 import widgets/dialog
-import ./cutouts { Cutout, Piece }
+import ./cutouts { Cutout }
 import ./eclipse { Step }
 import ./first_second
 import ./game { Setup }
-import ./grid { Cell }
+import ./hand
 import ./links
 import ./requests { Request }
 import ./rivals { Skill }
@@ -15,21 +15,30 @@ import ./sitting { Sitting }
 import ./sound
 
 pub var current: Sitting? = opening()
-pub var held: Piece? = none
 
-// Whether the mouse was what last put the held cutout in its place.
-pub var was_carried = false
+// This is false on the menu and in the results.
+pub live is_under_way = @current is some(sitting) and not sitting.shown().draft.is_over()
 
 // The cutout that's left in the last pack can't be picked.
-pub live on_offer: List<Cutout> = if @current?.shown() is some(playing)
-    and not playing.draft.is_over() {
-  playing.draft.packs.you
+pub live on_offer: List<Cutout> = if @is_under_way and @current is some(sitting) {
+  sitting.shown().draft.packs.you
 } else {
   []
 }
 
 fn opening() -> Sitting? {
   if links.challenge is none { saving.resume() } else { none }
+}
+
+// Every change to the game comes through here, so no cutout is held over from another round.
+fn show(take next: Sitting?) {
+  @current = next
+  hand.empty()
+}
+
+fn save_game_and_wins(next: Sitting) {
+  saving.save(next)
+  saved_wins.retry()
 }
 
 // Starts over from the tab's save, as a page that's newly loaded does. An open question was about
@@ -39,8 +48,7 @@ pub fn reopen() {
   leave.stop()
   back_to_real_game.stop()
   if saving.catch_up() { saved_wins.retry() }
-  @current = opening()
-  @held = none
+  show(opening())
 }
 
 // Behind a challenge's menu, the tab's game is only in its save.
@@ -75,7 +83,7 @@ pub action begin(request: Request, skill: Skill) {
     deal = links.challenge?.deal else (1 + Random.below(game.last_deal))
     start(Setup { deal, request, skill })
   } else {
-    @current = saving.resume()
+    show(saving.resume())
   }
 
   // A challenge is offered once, so a reload goes on with this game, and the next gets a new deal.
@@ -85,10 +93,8 @@ pub action begin(request: Request, skill: Skill) {
 pub fn start(setup: Setup) { switch_to(Sitting(setup)) }
 
 fn switch_to(take next: Sitting) {
-  saving.save(next)
-  saved_wins.retry()
-  @current = next
-  @held = none
+  save_game_and_wins(next)
+  show(next)
 }
 
 pub action leave() {
@@ -98,8 +104,7 @@ pub action leave() {
   if not await may_leave() { return }
   saving.forget_game(setup)
   saved_wins.retry()
-  @current = none
-  @held = none
+  show(none)
 }
 
 pub fn practice_from(step: Step) {
@@ -120,43 +125,13 @@ pub action back_to_real_game() {
   switch_to(changed)
 }
 
-// A new cutout takes the place of the one that was held, so the two are easy to compare.
-pub fn hold(cutout: Cutout, first_place: Cell = grid.center) {
-  if @held is none { @was_carried = false }
-  if @held?.cutout != cutout { @held = Piece { cutout, pin: @held?.pin else first_place } }
-}
-
-pub fn put_back() { @held = none }
-
-pub fn aim(pin: Cell, is_by_mouse: Bool = false) {
-  if edit @held is some(piece) {
-    piece.pin = pin
-    @was_carried = is_by_mouse
-  }
-}
-
-pub fn nudge(across: Int, down: Int) {
-  if @held is some(piece) {
-    aim(grid.nearest_cell(piece.pin.x + across, piece.pin.y + down))
-  }
-}
-
-pub fn turn() {
-  if edit @held is some(piece) { piece.pose = piece.pose.turned() }
-}
-
-pub fn flip() {
-  if edit @held is some(piece) { piece.pose = piece.pose.flipped() }
-}
-
 pub fn pin() {
-  piece = @held.take() else return
+  piece = hand.held else return
   var playing = @current else return
   earned = playing.play(piece) catch _ { panic("the held cutout isn't on offer") }
   if earned is some(win) { saved_wins.add(win) }
-  saving.save(playing)
-  saved_wins.retry()
+  save_game_and_wins(playing)
   sound.mark_round(playing.shown())
   if playing.shown().draft.is_over() { first_second.shield() }
-  @current = playing
+  show(playing)
 }

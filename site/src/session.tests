@@ -1,4 +1,5 @@
 import test_tabs { BrowserTab, css, open_tab, role }
+import ./cutouts { Piece }
 import ./game
 import ./samples { hare_game, losing_pieces, ship_win, winning_pieces }
 import ./steps { is_practice, note_lines, practice, round, scores }

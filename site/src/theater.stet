@@ -1,6 +1,7 @@
 // The sky, with a sun and a score for each puppeteer.
 import browser
 import icons { Icon }
+import ./cutouts { Piece }
 import ./draft { Puppeteer }
 import ./eclipse { Step, rounds }
 import ./game { Game }
@@ -11,7 +12,6 @@ import ./outlook { Quarters }
 import ./paint
 import ./playback
 import ./scoring { Tally }
-import ./session
 import ./stage_picture { Scene }
 import ./words
 
@@ -23,6 +23,7 @@ const seats: List<Puppeteer> = [:vesper, :you, :moth]
 pub view Theater(
   shown: Game,
   step: Step,
+  held: Piece? = none,
   note: Note? = none,
   is_shadows_only: Bool = false,
   is_curtain_call: Bool = false,
@@ -49,7 +50,7 @@ pub view Theater(
       lighting: @light,
       pieces: shown.draft.pieces.of(who)[..step],
       flash: @flash,
-      held: if who == :you { session.held } else { none },
+      held: if who == :you { held } else { none },
       note: if who == :you { note } else { none },
       is_shadows_only,
     }

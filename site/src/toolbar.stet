@@ -1,5 +1,6 @@
 // The strip along the top of the sky.
 import icons { Icon }
+import ./hand
 import ./help { Help }
 import ./session
 import ./sound
@@ -10,7 +11,7 @@ pub view Toolbar() {
 
   <header>
     <p class="hint">
-      if session.held is not none {
+      if hand.held is not none {
         <span class="for-mouse">
           "Click the sun to pin it. "
           <kbd>"R"</kbd>
@@ -38,7 +39,7 @@ pub view Toolbar() {
       >
         <Icon name={if sound.is_on { icons.volume_2 } else { icons.volume_x }}/>
       </button>
-      if not session.on_offer.is_empty() {
+      if session.is_under_way {
         <button
           class="ghost icon"
           aria-label="Leave the game"
