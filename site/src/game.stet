@@ -93,6 +93,8 @@ pub fn Game.play(edit self, piece: Piece) {
     }
   }
 
+  // A rival's pick is one that their pack and skill allow, and no other such piece has a larger
+  // gain in their outlook.
   claim if succeeds {
     every who: Puppeteer {
       who == :you
@@ -105,6 +107,8 @@ pub fn Game.play(edit self, piece: Piece) {
     }
   }
 
+  // That leaves open whether an outlook's gains are right. This ranks the pieces by the final
+  // scores themselves, but doesn't say that the pick was allowed, so it takes both claims.
   claim if succeeds {
     every who: Puppeteer {
       who == :you or (old self).ends_best(who, @draft.pieces.of(who)[old @draft.step])

@@ -13,6 +13,7 @@ pub data Pick { piece: Piece, gain: Quarters }
 // to in the final light, in whole points.
 pub data Note { step: Step, mine: Pick, best: Pick, scored: Int }
 
+// How much more the best piece was expected to gain than yours.
 pub fn Note.missed(self) -> Quarters { @best.gain - @mine.gain }
 
 pub data Review { notes: List<Note>, early_luck: Quarters, late_luck: Quarters }
@@ -23,6 +24,7 @@ pub fn Review.total_scored(self) -> Int { @notes.sum(note => note.scored) }
 
 pub fn review(finished: Game) -> Review {
   require finished.draft.is_over()
+  spec final_score = final_points(finished, rounds)
   claim result.notes.size == rounds
   claim every step, note in result.notes { note == note_at(finished, step) }
   claim result.early_luck == luck(finished, early_veer_step)
@@ -30,15 +32,11 @@ pub fn review(finished: Game) -> Review {
 
   // Every point of the final score is accounted for.
   claim result.notes.sum(note => note.mine.gain) + result.early_luck + result.late_luck
-    == 4 * scoring.points(
-      finished.draft.pieces.you,
-      finished.setup.request.silhouette(),
-      finished.course.light(rounds),
-    )
+    == 4 * final_score
 
   // Scored comes from the final light alone, and counts no cell twice.
   claim every step, note in result.notes { note.scored == scored_in(finished, step) }
-  claim result.total_scored() == final_points(finished, rounds)
+  claim result.total_scored() == final_score
 
   proof expectation_goes_from_nothing_to_the_score(finished)
   prove every round in 1..=rounds {
@@ -116,6 +114,31 @@ fn weigh(piece: Piece, outlook: Outlook) -> Pick {
   Pick { piece, gain: average(outlook.gain(piece), outlook.endings.size) }
 }
 
+// How the moon's move after a round changed the expected score of your pieces, with that round's.
+fn luck(played: Game, round: Step) -> Quarters {
+  require 1 <= round <= played.draft.step
+  claim result == expectation(played, round, round) - expectation(played, round, round - 1)
+
+  pieces = played.draft.pieces.you[..round]
+  request = played.setup.request.silhouette()
+  expected_points(pieces, request, played.course.endings(round))
+    - expected_points(pieces, request, played.course.endings(round - 1))
+}
+
+// Returns none if nothing was missed.
+pub fn biggest_miss(notes: [Note]) -> Note? {
+  claim (result is none) == every note in notes { note.missed() <= 0 }
+  claim if result is some(biggest) {
+    every note in notes { note.missed() <= biggest.missed() }
+      and notes.first_where(note => note.missed() == biggest.missed()) == biggest
+  }
+
+  most = try notes.map(note => note.missed()).max()
+  if most > 0 { notes.first_where(note => note.missed() == most) } else { none }
+}
+
+// Nothing below runs. The spec functions give the claims their words, and the lemmas prove them.
+
 // What a piece would add to your final score, summed over the endings that are still possible.
 spec fn total_gain(before: Game, piece: Piece) -> Int {
   request = before.setup.request.silhouette()
@@ -137,33 +160,6 @@ spec fn scored_in(played: Game, step: Step) -> Int {
   )
 }
 
-proof fn total_is_the_final_score(finished: Game, found: Review) {
-  require finished.draft.is_over() and found.notes.size == rounds
-  require every step, note in found.notes { note.scored == scored_in(finished, step) }
-  claim found.notes.sum(note => note.scored) == final_points(finished, rounds)
-
-  prove every step in 0..rounds {
-    scored_in(finished, step) == final_points(finished, step + 1) - final_points(finished, step)
-  } by {
-    scored_adds_up(finished, step)
-  }
-
-  prove final_points(finished, 0) == 0
-}
-
-proof fn scored_adds_up(played: Game, step: Step) {
-  require step < played.draft.step
-  claim scored_in(played, step) == final_points(played, step + 1) - final_points(played, step)
-
-  pieces = played.draft.pieces.you
-  scoring.new_points_add_up(
-    pieces[step],
-    pieces[..step],
-    played.setup.request.silhouette(),
-    played.course.light(rounds),
-  )
-}
-
 // What your first few pieces score in the final light.
 spec fn final_points(played: Game, pinned: Step) -> Int {
   opaque
@@ -173,6 +169,15 @@ spec fn final_points(played: Game, pinned: Step) -> Int {
     played.setup.request.silhouette(),
     played.course.light(rounds),
   )
+}
+
+// The expected score of your first few pieces, by the forecast at a step.
+spec fn expectation(played: Game, pinned: Step, step: Step) -> Int {
+  opaque
+
+  endings = played.course.endings(step)
+  4 * total_points(played.draft.pieces.you[..pinned], played.setup.request.silhouette(), endings)
+    / endings.size
 }
 
 // Paper that ends under the moon or off the sun makes no difference. If two games' cutouts differ
@@ -208,36 +213,31 @@ pub proof fn only_lit_paper_is_scored(one: Game, other: Game, step: Step) {
   }
 }
 
-// Returns none if nothing was missed.
-pub fn biggest_miss(notes: [Note]) -> Note? {
-  claim (result is none) == every note in notes { note.missed() <= 0 }
-  claim if result is some(biggest) {
-    every note in notes { note.missed() <= biggest.missed() }
-      and notes.first_where(note => note.missed() == biggest.missed()) == biggest
+proof fn total_is_the_final_score(finished: Game, found: Review) {
+  require finished.draft.is_over() and found.notes.size == rounds
+  require every step, note in found.notes { note.scored == scored_in(finished, step) }
+  claim found.notes.sum(note => note.scored) == final_points(finished, rounds)
+
+  prove every step in 0..rounds {
+    scored_in(finished, step) == final_points(finished, step + 1) - final_points(finished, step)
+  } by {
+    scored_adds_up(finished, step)
   }
 
-  most = try notes.map(note => note.missed()).max()
-  if most > 0 { notes.first_where(note => note.missed() == most) } else { none }
+  prove final_points(finished, 0) == 0
 }
 
-// The expected score of your first few pieces, by the forecast at a step.
-spec fn expectation(played: Game, pinned: Step, step: Step) -> Int {
-  opaque
+proof fn scored_adds_up(played: Game, step: Step) {
+  require step < played.draft.step
+  claim scored_in(played, step) == final_points(played, step + 1) - final_points(played, step)
 
-  endings = played.course.endings(step)
-  4 * total_points(played.draft.pieces.you[..pinned], played.setup.request.silhouette(), endings)
-    / endings.size
-}
-
-// How the moon's move after a round changed the expected score of your pieces, with that round's.
-fn luck(played: Game, round: Step) -> Quarters {
-  require 1 <= round <= played.draft.step
-  claim result == expectation(played, round, round) - expectation(played, round, round - 1)
-
-  pieces = played.draft.pieces.you[..round]
-  request = played.setup.request.silhouette()
-  expected_points(pieces, request, played.course.endings(round))
-    - expected_points(pieces, request, played.course.endings(round - 1))
+  pieces = played.draft.pieces.you
+  scoring.new_points_add_up(
+    pieces[step],
+    pieces[..step],
+    played.setup.request.silhouette(),
+    played.course.light(rounds),
+  )
 }
 
 proof fn only_veers_bring_luck(played: Game, round: Step) {
@@ -254,12 +254,7 @@ proof fn only_veers_bring_luck(played: Game, round: Step) {
 proof fn expectation_goes_from_nothing_to_the_score(finished: Game) {
   require finished.draft.is_over()
   claim expectation(finished, 0, 0) == 0
-  claim expectation(finished, rounds, rounds)
-    == 4 * scoring.points(
-      finished.draft.pieces.you,
-      finished.setup.request.silhouette(),
-      finished.course.light(rounds),
-    )
+  claim expectation(finished, rounds, rounds) == 4 * final_points(finished, rounds)
 
   eclipse.one_ending_is_left(finished.course)
 }

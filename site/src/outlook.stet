@@ -65,21 +65,8 @@ pub fn Outlook.gain(self, piece: Piece) -> Int {
   piece.cells().sum(cell => @worths[cell.index()])
 }
 
-// The gain is worked out a cell at a time, yet it's exactly how the real final scores would change.
-pub proof fn gain_is_the_improvement(outlook: Outlook, piece: Piece, after: Region) {
-  require every cell: Cell {
-    after.has(cell) == (outlook.shadow.has(cell) or piece.cells().has(cell))
-  }
-
-  claim outlook.gain(piece) == outlook.endings.sum(light => improvement(outlook, after, light))
-
-  gain_adds_up(outlook, piece)
-  prove every light in outlook.endings {
-    improvement(outlook, after, light) == earned(outlook, piece.cells(), light)
-  }
-}
-
-// If these pieces cast the outlook's shadow, a gain is what one more would add to their points.
+// A gain is worked out a cell at a time. Yet if these pieces cast the outlook's shadow, it's
+// exactly what one more would add to their points.
 pub proof fn gain_is_in_points(outlook: Outlook, pieces: [Piece], piece: Piece) {
   require every cell: Cell { outlook.shadow.has(cell) == scoring.covers(pieces, cell) }
   claim outlook.gain(piece)
@@ -101,11 +88,6 @@ pub proof fn gain_is_in_points(outlook: Outlook, pieces: [Piece], piece: Piece) 
 
 pub spec fn total_points(pieces: [Piece], request: Region, endings: [Region]) -> Int {
   endings.sum(light => scoring.points(pieces, request, light))
-}
-
-spec fn improvement(outlook: Outlook, after: Region, light: Region) -> Int {
-  scoring.tally(after, outlook.request, light).score()
-    - scoring.tally(outlook.shadow, outlook.request, light).score()
 }
 
 spec fn points_for(outlook: Outlook, cell: Cell, light: Region) -> Int {

@@ -30,6 +30,7 @@ fn Skill.aims_at(self, pin: Cell) -> Bool {
 
 const poses: List<Pose> = List.filled_by(8, i => Pose { turns: i % 4, is_flipped: i >= 4 })
 
+// The pick is allowed, and no other piece that is has a larger gain in this outlook.
 pub spec fn is_best(pick: Piece, pack: [Cutout], outlook: Outlook, skill: Skill) -> Bool {
   pack.has(pick.cutout) and skill.tries(pick) and every other: Piece {
     if pack.has(other.cutout) and skill.tries(other) { outlook.gain(other) <= outlook.gain(pick) }
