@@ -5,7 +5,7 @@ import ./cutouts { Cutout, Piece }
 import ./draft { Draft, Puppeteer, Refusal, Trio }
 import ./eclipse { Course, Step, rounds }
 import ./grid { Cell, Region }
-import ./outlook { Outlook, Quarters, expected_points, total_points }
+import ./outlook { Outlook, Quarters, expected_quarters, total_points }
 import ./requests { Request }
 import ./rivals { Skill }
 import ./scoring { Tally }
@@ -208,7 +208,11 @@ pub fn Game.expected_score(self, who: Puppeteer, step: Step) -> Quarters {
       @course.endings(step),
     )
 
-  expected_points(@draft.pieces.of(who)[..step], @setup.request.silhouette(), @course.endings(step))
+  expected_quarters(
+    @draft.pieces.of(who)[..step],
+    @setup.request.silhouette(),
+    @course.endings(step),
+  )
 }
 
 // The part of a shadow that the moon has hidden.

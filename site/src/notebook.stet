@@ -27,7 +27,7 @@ fn line_for(note: Note, marked: Step?) -> Line {
     round: "{note.step + 1}",
     mine: describe(note.mine),
     best: if note.best == note.mine { "mine" } else { describe(note.best) },
-    missed: words.points(note.missed()),
+    missed: words.from_quarters(note.missed()),
     scored: words.whole_gain(note.scored),
     is_marked: note.step == marked,
   }
@@ -36,12 +36,14 @@ fn line_for(note: Note, marked: Step?) -> Line {
 fn total_line(review: Review) -> Line {
   Line {
     round: "Total",
-    missed: words.points(review.total_missed()),
+    missed: words.from_quarters(review.total_missed()),
     scored: words.whole_gain(review.total_scored()),
   }
 }
 
-fn describe(pick: Pick) -> Text { "{pick.piece.cutout.title} {words.gain(pick.gain)}" }
+fn describe(pick: Pick) -> Text {
+  "{pick.piece.cutout.title} {words.gain_from_quarters(pick.gain)}"
+}
 
 const columns = [
   data_table.column("round", "Round", sortable: false),
@@ -101,7 +103,9 @@ pub view Notebook(finished: Game, chosen: Note?, on.choose: Note, on.practice: S
 }
 
 view Luck(round: Step, change: Quarters) {
-  <p class="luck">"The moon's luck after round {round} "<b>{words.gain(change)}</b></p>
+  <p class="luck">
+    "The moon's luck after round {round} "<b>{words.gain_from_quarters(change)}</b>
+  </p>
 }
 
 view Legend(note: Note) {

@@ -3,7 +3,7 @@ import ./cutouts { Piece }
 import ./eclipse { Step, early_veer_step, late_veer_step, rounds }
 import ./game { Game }
 import ./grid
-import ./outlook { Outlook, Quarters, average, expected_points, gain_is_in_points, total_points }
+import ./outlook { Outlook, Quarters, average, expected_quarters, gain_is_in_points, total_points }
 import ./rivals
 import ./scoring
 
@@ -121,8 +121,8 @@ fn luck(played: Game, round: Step) -> Quarters {
 
   pieces = played.draft.pieces.you[..round]
   request = played.setup.request.silhouette()
-  expected_points(pieces, request, played.course.endings(round))
-    - expected_points(pieces, request, played.course.endings(round - 1))
+  expected_quarters(pieces, request, played.course.endings(round))
+    - expected_quarters(pieces, request, played.course.endings(round - 1))
 }
 
 // Returns none if nothing was missed.

@@ -3,7 +3,7 @@ import ./cutouts { Piece }
 import ./grid { Cell, Region }
 import ./scoring
 
-// An expected score or gain, counted in quarters of a point.
+// An expected score or gain, counted in quarters of a point. Whatever is called `points` is whole.
 pub type Quarters = Int
 
 // There are one, two or four endings, so the average is exact.
@@ -14,7 +14,7 @@ pub fn average(total: Int, endings: Int) -> Quarters {
   4 * total / endings
 }
 
-pub fn expected_points(pieces: [Piece], request: Region, endings: [Region]) -> Quarters {
+pub fn expected_quarters(pieces: [Piece], request: Region, endings: [Region]) -> Quarters {
   claim result * endings.size == 4 * total_points(pieces, request, endings)
 
   shadow = scoring.shadow_of(pieces)

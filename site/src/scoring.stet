@@ -28,12 +28,12 @@ pub fn shadow_of(pieces: [Piece]) -> Region {
   shadow
 }
 
-// `missed` counts the lit cells of the request that are still bare. They cost nothing.
-pub data Tally { matched: Size, spilled: Size, missed: Size }
+// `bare` counts the lit cells of the request that no paper covers. They cost nothing.
+pub data Tally { matched: Size, spilled: Size, bare: Size }
 
 pub fn Tally.score(self) -> Int { @matched - @spilled }
 
-pub fn Tally.perfect_score(self) -> Int { @matched + @missed }
+pub fn Tally.perfect_score(self) -> Int { @matched + @bare }
 
 pub fn tally(shadow: Region, request: Region, light: Region) -> Tally {
   // Each shadowed cell in the light is counted once, as a match or else as a spill.
@@ -47,7 +47,7 @@ pub fn tally(shadow: Region, request: Region, light: Region) -> Tally {
   Tally {
     matched: light.count(cell => shadow.has(cell) and request.has(cell)),
     spilled: light.count(cell => shadow.has(cell) and not request.has(cell)),
-    missed: light.count(cell => not shadow.has(cell) and request.has(cell)),
+    bare: light.count(cell => not shadow.has(cell) and request.has(cell)),
   }
 }
 

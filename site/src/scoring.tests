@@ -6,14 +6,14 @@ fn egg_at(x: grid.Coordinate) -> Piece { Piece { cutout: :egg, pin: Cell { x, y:
 
 test "a match earns a point, a spill costs one, and a bare cell is free" {
   found = tally(shadow_of([egg_at(3)]), square, everywhere)
-  expect found == Tally { matched: 18, spilled: 3, missed: 7 }
+  expect found == Tally { matched: 18, spilled: 3, bare: 7 }
   expect found.score() == 15 and found.perfect_score() == 25
 }
 
 test "overlapping cutouts count each cell once" {
   expect tally(shadow_of([egg_at(2), egg_at(2)]), square, everywhere).score() == 21
   expect tally(shadow_of([egg_at(2), egg_at(3)]), square, everywhere)
-    == Tally { matched: 23, spilled: 3, missed: 2 }
+    == Tally { matched: 23, spilled: 3, bare: 2 }
 }
 
 test "a piece scores just the lit cells that no earlier piece covers" {
@@ -25,8 +25,7 @@ test "a piece scores just the lit cells that no earlier piece covers" {
 
 test "darkness hides mistakes and successes alike" {
   top_row = grid.read_drawing("########")
-  expect tally(shadow_of([egg_at(3)]), square, top_row)
-    == Tally { matched: 3, spilled: 0, missed: 2 }
+  expect tally(shadow_of([egg_at(3)]), square, top_row) == Tally { matched: 3, spilled: 0, bare: 2 }
 }
 
 test "a score can be zero or less" {

@@ -89,7 +89,9 @@ view Plaque(who: Puppeteer, tally: Tally, expected: Quarters?, pack_size: Int) {
     <p class="tally">
       <span>"{tally.matched} matched"</span>" "<span>"− {tally.spilled} spilled"</span>
     </p>
-    if expected is some(score) { <p class="expected">"{words.points(score)} expected"</p> }
+    if expected is some(score) {
+      <p class="expected">"{words.from_quarters(score)} expected"</p>
+    }
   </div>
 }
 

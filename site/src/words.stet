@@ -8,18 +8,20 @@ pub fn number(n: Int) -> Text {
   if n < 0 { "−{-n}" } else { "{n}" }
 }
 
-pub fn points(quarters: Quarters) -> Text {
+pub fn from_quarters(quarters: Quarters) -> Text {
   sign = if quarters < 0 { "−" } else { "" }
   "{sign}{quarters.abs() / 4}{["", ".25", ".5", ".75"][quarters.abs() % 4]}"
 }
 
-pub fn gain(quarters: Quarters) -> Text {
-  if quarters > 0 { "+{points(quarters)}" } else { points(quarters) }
+pub fn gain_from_quarters(quarters: Quarters) -> Text {
+  if quarters > 0 { "+{from_quarters(quarters)}" } else { from_quarters(quarters) }
 }
 
-pub fn whole_gain(n: Int) -> Text { gain(4 * n) }
+pub fn whole_gain(n: Int) -> Text { gain_from_quarters(4 * n) }
 
-pub fn average_gain(total: Int, endings: Int) -> Text { gain(outlook.average(total, endings)) }
+pub fn average_gain(total: Int, endings: Int) -> Text {
+  gain_from_quarters(outlook.average(total, endings))
+}
 
 // Says where the pack came from, and whether you'll see it again.
 pub fn pack_news(so_far: Draft) -> Text {

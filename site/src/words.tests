@@ -2,7 +2,7 @@ expect number(-7) == "−7" and number(0) == "0"
 expect average_gain(73, 4) == "+18.25" and average_gain(-1, 2) == "−0.5"
 expect average_gain(0, 4) == "0" and average_gain(12, 1) == "+12"
 expect whole_gain(23) == "+23" and whole_gain(0) == "0" and whole_gain(-13) == "−13"
-expect points(199) == "49.75" and points(-1) == "−0.25" and points(0) == "0"
+expect from_quarters(199) == "49.75" and from_quarters(-1) == "−0.25" and from_quarters(0) == "0"
 
 expect forecast(2).ends_with("after rounds 3 and 6.")
 expect forecast(3).ends_with("once more, after round 6.") and forecast(5) == forecast(3)
